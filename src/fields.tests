@@ -1,0 +1,56 @@
+const csv = Dialect {}
+const tabs = Dialect { delimiter: '\t', has_quotes: false }
+
+test "a plain field ends at the delimiter or the end of its line" {
+  expect csv.field_size("ab,c") == 2
+  expect csv.field_size("ab\nc") == 2
+  expect csv.field_size("ab\r\nc") == 2
+  expect csv.field_size("a\rb,") == 3
+  expect csv.field_size(`5" nail,"`) == 7
+  expect csv.field_size("") == 0
+}
+
+test "a quoted field ends at its closing quote" {
+  expect csv.field_size("\"a,\nb\",c") == 6
+  expect csv.field_size(`"a""b",c`) == 6
+  expect csv.field_size(`"a""`) is none
+  expect csv.value_of(`"a""b"`) == `a"b`.bytes
+  expect csv.value_of(`""`) == []
+}
+
+test "without quotes, a quote is an ordinary byte" {
+  expect tabs.field_size("\"a\tb\"") == 2
+  expect tabs.value_of(`"a"`) == `"a"`.bytes
+  expect tabs.field_for(`"a"`.bytes, true) == `"a"`.bytes
+  expect not tabs.can_hold(each("a\tb", "a\nb", "a\r"))
+}
+
+test "a value is quoted only if it has to be, or on request" {
+  expect csv.field_for("a b".bytes, false) == "a b".bytes
+  expect csv.field_for("a b".bytes, true) == `"a b"`.bytes
+  expect csv.field_for(`a"b`.bytes, false) == `"a""b"`.bytes
+}
+
+table Symbol | byte: u8 {
+  letter     | 'a'
+  comma      | ','
+  quote      | '"'
+  line_feed  | '\n'
+  carriage   | '\r'
+}
+
+test "a value that's written reads back as one field" (
+  symbols: List<Symbol>,
+  has_quotes: Bool,
+  prefers_quotes: Bool,
+) {
+  dialect = Dialect { has_quotes }
+  value = symbols.map(symbol => symbol.byte)
+  if not dialect.can_hold(value) { return }
+
+  field = dialect.field_for(value, prefers_quotes)
+  expect dialect.value_of(field) == value
+  for rest in ["", ",\"", "\n\"", "\r\n"] {
+    expect dialect.field_size(concat([field, rest])) == field.size
+  }
+}
