@@ -1,0 +1,79 @@
+// Everything that passes between the table and one filter: the values that wait to be sent, and
+// the answers that wait to be stitched in.
+import streams
+import system
+import ./escaping
+import ./fields { Dialect }
+import ./spool { Spool }
+import ./tally { Tally }
+
+pub table Flaw | message: Str {
+  bad_escape   | `has a backslash that isn't part of \\, \n, \r, \t or \0`
+  needs_quotes | "has the delimiter or a line break, which needs quotes"
+}
+
+// `line` is a line of the filter's output, counting from 1.
+pub data BadAnswer { line: Int, flaw: Flaw }
+
+pub type Exchange {
+  dialect: Dialect,
+  pub readonly tally: Tally,
+  values: Spool,
+  answers: Spool,
+  // The output is read twice: to check it as it arrives, and later to stitch it in.
+  arriving: streams.LineReader,
+  replayed: streams.LineReader,
+  scratch: List<u8> = [],
+}
+
+pub fn Exchange.new(dialect: Dialect, memory_bytes: Size) -> Exchange {
+  Exchange {
+    dialect,
+    tally: Tally.new(),
+    values: Spool.new(memory_bytes),
+    answers: Spool.new(memory_bytes),
+    arriving: streams.LineReader.new(system.no_limit),
+    replayed: streams.LineReader.new(system.no_limit),
+  }
+}
+
+// Queues a value for the filter.
+pub fn Exchange.ask(edit self, value: [u8]) {
+  @scratch.clear()
+  escaping.put_line(edit @scratch, value)
+  @values.add(@scratch)
+  @tally.count_value()
+}
+
+// Removes and returns the next bytes to write to the filter, if any are queued.
+pub fn Exchange.next_input(edit self) -> List<u8>? { @values.next() }
+
+// Keeps the next chunk of the filter's output.
+pub fn Exchange.receive(edit self, take chunk: List<u8>) {
+  @tally.count_output(chunk)
+  @answers.add(chunk)
+  @check_lines(chunk, false)
+}
+
+// Call this when the filter has exited, since its last line may have no ending.
+pub fn Exchange.end_output(edit self) { @check_lines([], true) }
+
+// Answers are checked on arrival, so that none can be refused with half of the table printed.
+fn Exchange.check_lines(edit self, take chunk: List<u8>, has_ended: Bool) {
+  while @arriving.next_from_buffer(edit chunk, has_ended) catch _ { panic("lines have no limit") } {
+    line = @arriving.number
+    answer = escaping.read_line(@arriving.line_with_ending())
+      else fail BadAnswer { line, flaw: :bad_escape }
+    if not @dialect.can_hold(answer) { fail BadAnswer { line, flaw: :needs_quotes } }
+  }
+}
+
+// Returns the answers in the order in which their values were asked, once they've all arrived.
+pub fn Exchange.next_answer(edit self) -> List<u8> {
+  has_line = @replayed.next(() => @answers.next()) catch streams.LineTooLong(_) {
+    panic("lines have no limit")
+  }
+
+  if not has_line { panic("the answers were counted") }
+  escaping.read_line(@replayed.line_with_ending()) else panic("the answers were checked")
+}

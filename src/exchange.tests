@@ -1,0 +1,43 @@
+import clock { FakeRandom }
+import system { FakeDisk, FakeEnv }
+
+with Fs, Disk, FileInfo, FileControl = FakeDisk.new(),
+  Env = FakeEnv { vars: Map.of_pairs([("TMPDIR", ".")]), arguments: [] },
+  Random = FakeRandom.new()
+
+fn Exchange.all_input(edit self) -> List<u8> {
+  var input = List<u8>()
+  while @next_input() is some(chunk) { input.extend(chunk) }
+  input
+}
+
+fn Exchange.receive_all(edit self, output: [u8], chunk_size: Int = 1) {
+  for chunk in output.chunks(chunk_size) { @receive(chunk) }
+  @end_output()
+}
+
+test "a filter that echoes its input gives each value back" (values: List<List<u8>>, size: u8) {
+  var exchange = Exchange.new(Dialect {}, size)
+  for value in values { exchange.ask(value) }
+  exchange.receive_all(exchange.all_input(), Int(size) + 1)
+  expect exchange.tally.verdict(true, true) == :complete
+  for value in values { expect exchange.next_answer() == value }
+}
+
+test "a byte-order mark in an answer is data, and the last answer needs no line ending" {
+  var exchange = Exchange.new(Dialect {}, 100)
+  exchange.receive_all("\u{feff}\n\u{feff}", each(1, 100))
+  expect exchange.next_answer() == "\u{feff}".bytes
+  expect exchange.next_answer() == "\u{feff}".bytes
+}
+
+test "an answer that can't be used is refused when it arrives" {
+  var quoted = Exchange.new(Dialect {}, 100)
+  expect quoted.receive_all("a,b\nc\\") fails BadAnswer { line: 2, flaw: :bad_escape }
+
+  var plain = Exchange.new(Dialect { has_quotes: false }, 100)
+  expect plain.receive(each("a,b\n", "a\\nb\n").bytes) fails BadAnswer {
+    line: 1,
+    flaw: :needs_quotes,
+  }
+}
