@@ -4,7 +4,9 @@ pub data Dialect { delimiter: u8 = ',', has_quotes: Bool = true }
   where delimiter != '\n' and delimiter != '\r' and delimiter != '"'
 
 // A quote is special only at the start of a field, so `5" nail` is a plain field.
-fn Dialect.is_quoted(self, text: [u8]) -> Bool { @has_quotes and text.size > 0 and text[0] == '"' }
+pub fn Dialect.is_quoted(self, text: [u8]) -> Bool {
+  @has_quotes and text.size > 0 and text[0] == '"'
+}
 
 // Returns the size of the field that `text` begins with, or none if its quote isn't closed.
 pub fn Dialect.field_size(self, text: [u8]) -> Size? {
