@@ -1,0 +1,147 @@
+// Runs the filters side by side, and collects their answers.
+//
+// Nothing here waits for one particular filter. Values that a filter isn't ready for stay in its
+// Exchange, and every wait both writes to and reads from all of them, so there's no deadlock.
+import children { Children }
+import exec
+import tasks
+import ./exchange { BadAnswer, Exchange }
+import ./fields { Dialect }
+
+// How long a filter's processes get to end by themselves before they're killed.
+const grace = 1s
+
+pub type Fault =
+  | did_not_succeed(exec.ExitStatus)
+  | output_cut_short
+  | too_many(values: Int)
+  | too_few(answers: Int, values: Int, has_all_values: Bool)
+  | bad_answer(BadAnswer)
+
+pub data FilterFailed { command: Text, fault: Fault }
+pub data Interrupted {}
+
+type Filter {
+  command: Text,
+  exchange: Exchange,
+  unsent: List<u8>? = none,  // It was taken from the exchange, but the filter had no room for it.
+  status: exec.ExitStatus? = none,
+}
+
+// Dropping a Pool kills its filters.
+pub type Pool { filters: List<Filter>, processes: Children<Size>, has_all_values: Bool = false }
+
+// The answers of filters that have all ended well. Only `Pool.finish` makes one.
+pub type Answers { filters: List<Filter> }
+
+pub fn Pool.start(commands: [Text], dialect: Dialect, memory_bytes: Size) -> Pool {
+  options = exec.Start {
+    input: :pipe,
+    output: :pipe,
+    error: :inherit,
+    group: :tree(grace),  // Whatever the command starts ends with it.
+  }
+
+  var pool = Pool { filters: [], processes: Children<Size>.new(max_queued_bytes: 0) }
+  for index, command in commands {
+    started = exec.start(exec.any_program("/bin/sh", ["-c", command]), options)
+    is_new = pool.processes.add(index, started, stop: exec.StopOptions { grace })
+    if not is_new { panic("each filter has its own index") }
+    pool.filters.push(Filter { command, exchange: Exchange.new(dialect, memory_bytes) })
+  }
+
+  pool
+}
+
+pub fn Pool.ask(edit self, filter: Size, value: [u8]) { @filters[filter].exchange.ask(value) }
+
+// Serves the filters during `wait`, which is canceled if one of them needs attention first.
+pub fn Pool.serve_during<R, E>(edit self, wait: fn() -> R fails E) -> R {
+  for index in 0..@filters.size { @feed(index) }
+  outcome = tasks.cancel_when_with(edit @processes, wait, (edit processes) => processes.wait())
+  @handle_events()
+  _ = @check_counts()
+  outcome
+}
+
+// Tells the filters that there are no more values, and waits for all of their answers.
+pub fn Pool.finish(edit self) -> Answers {
+  @has_all_values = true
+  while not @check_counts() {
+    for index in 0..@filters.size { @feed(index) }
+    @processes.wait()
+    @handle_events()
+  }
+
+  Answers { filters: replace(edit @filters, []) }
+}
+
+// Sends SIGTERM to the filters that are still running, and waits until they're gone.
+pub fn Pool.stop(edit self) { @processes.stop_all() }
+
+pub fn Answers.next(edit self, filter: Size) -> List<u8> { @filters[filter].exchange.next_answer() }
+
+fn Pool.feed(edit self, index: Size) {
+  edit filter = @filters[index]
+
+  // A filter that's ahead of its values isn't read, or one like `yes` would fill the disk. That
+  // can't last, since the table is read regardless, and its end settles the count.
+  @processes.pause(index, :output, filter.exchange.tally.is_ahead())
+
+  while (filter.unsent.take() else filter.exchange.next_input()) is some(bytes) {
+    // If the filter has stopped reading, the bytes are dropped, and the count decides.
+    if @processes.send(index, bytes) is :full {
+      filter.unsent = bytes
+      return
+    }
+  }
+
+  if @has_all_values { @processes.close(index) }
+}
+
+fn Pool.handle_events(edit self) {
+  if tasks.is_canceled() { fail Interrupted {} }
+
+  while @processes.next() is some(event) {
+    match take event {
+      :output(index, chunk) => @filters[index].receive(chunk)
+      :exited(index, outcome) => @filters[index].end(outcome)
+      :writable(_) | :error(_, _) => {}
+    }
+  }
+}
+
+// Returns whether every filter is complete. It looks at them all, even after one that isn't: a
+// filter that has too many lines is paused, so it would never wake the next wait.
+fn Pool.check_counts(self) -> Bool {
+  var are_complete = true
+  for filter in @filters {
+    if not filter.is_complete(@has_all_values) { are_complete = false }
+  }
+
+  are_complete
+}
+
+fn Filter.receive(edit self, take chunk: List<u8>) {
+  @exchange.receive(chunk) catch BadAnswer(bad) { fail @failure(:bad_answer(bad)) }
+}
+
+fn Filter.end(edit self, outcome: exec.RunResult) {
+  @status = outcome.status
+  if outcome.status is not :exited(0) { fail @failure(:did_not_succeed(outcome.status)) }
+  if not outcome.complete { fail @failure(:output_cut_short) }
+  @exchange.end_output() catch BadAnswer(bad) { fail @failure(:bad_answer(bad)) }
+}
+
+// Fails if the filter's count can't come right any more.
+fn Filter.is_complete(self, has_all_values: Bool) -> Bool {
+  tally = @exchange.tally
+  match tally.verdict(has_all_values, @status is some(:exited(0))) {
+    :complete => true
+    :undecided => false
+    :too_many => fail @failure(:too_many(tally.values))
+    :too_few => fail @failure(:too_few(tally.answers, tally.values, has_all_values))
+  }
+}
+
+fn Filter.failure(self, fault: Fault) -> FilterFailed { FilterFailed { command: @command, fault } }

@@ -1,0 +1,79 @@
+import clock { FakeRandom }
+import exec { FakeExec, FakeStreams, Script, Scripts }
+import system { FakeDisk, FakeEnv }
+
+fn shell() -> FakeExec {
+  var fake = FakeExec.new()
+  for (command, script) in [
+    ("late", Script { steps: [:read_to_end, :sleep(1h), :stdout("1\n2")] }),
+    ("early", Script { steps: [:stdout("x\ny\n"), :read_to_end] }),
+    ("quits", Script { steps: [:stdout("1\n")] }),
+    ("fails", Script { steps: [:read_to_end, :stdout("1\n2\n")], code: 3 }),
+    ("endless", Script { steps: [:stdout("1\n2\n3\n"), :sleep(1000h)] }),
+    ("stuck", Script { steps: [:sleep(1000h)] }),
+  ] {
+    fake.register("/bin/sh", script, [command])
+  }
+
+  fake
+}
+
+with Exec, Scripts = shell(),
+  Net = FakeStreams.new(),
+  Fs, Disk, FileInfo, FileControl = FakeDisk.new(),
+  Env = FakeEnv { vars: Map.of_pairs([("TMPDIR", ".")]), arguments: [] },
+  Random = FakeRandom.new()
+
+// Starts the filters, and asks each of them these values.
+fn pool_of(commands: [Text], values: [Str] = ["a", "b"]) -> Pool {
+  var pool = Pool.start(commands, Dialect {}, 1000)
+  for index in 0..commands.size {
+    for value in values { pool.ask(index, value) }
+  }
+
+  pool
+}
+
+fn answers_of(commands: [Text], values: [Str] = ["a", "b"]) -> Answers {
+  var pool = pool_of(commands, values)
+  pool.finish()
+}
+
+test "filters may answer before or after they read more than a pipe holds" {
+  long = "v".repeat(100_000)
+  var answers = answers_of(["late", "early"], [long, long])
+  expect [0, 1, 0, 1].map(filter => answers.next(filter).utf8_lossy()) == ["1", "x", "2", "y"]
+}
+
+test "a filter gets its values while more are awaited" {
+  var pool = pool_of(["late"], ["a\nb"])
+  _ = pool.serve_during(() => tasks.sleep(1s))
+  expect Exec.stdin_of(0) == "a\\nb\n"
+}
+
+test "a filter that's ahead of its values is judged by the final count" {
+  var pool = pool_of(["early"], [])
+  for value in ["a", "b"] {
+    _ = pool.serve_during(() => tasks.sleep(1s))
+    pool.ask(0, value)
+  }
+
+  var answers = pool.finish()
+  expect answers.next(0) == "x".bytes
+}
+
+test "one filter's fault is reported without waiting for the others" {
+  (command, fault) = each(
+    ("quits", Fault.too_few(1, 2, true)),
+    ("endless", Fault.too_many(2)),
+    ("fails", Fault.did_not_succeed(:exited(3))),
+  )
+  start = Clock.monotonic()
+  _ = answers_of(["stuck", command]) catch FilterFailed(failure) {
+    expect failure == FilterFailed { command, fault }
+    expect Clock.monotonic() - start < 1m
+    return
+  }
+
+  panic("the fault was missed")
+}
