@@ -1,0 +1,89 @@
+// One run, in two passes. The first sends values to the filters while the table waits in a spool.
+// The second, which begins only when all the answers are counted, reads it back and stitches.
+import io
+import tasks
+import ./fields { Dialect }
+import ./filters { Answers, Interrupted, Pool }
+import ./records { Splitter }
+import ./selection { Choice, Selection }
+import ./spool { Spool }
+import ./stitch
+
+pub data Job {
+  dialect: Dialect,
+  has_header: Bool,
+  choices: List<Choice>,
+  commands: List<Text>,
+  memory_bytes: Size,
+}
+
+type Arrival = chunk(List<u8>) | end | not_yet
+
+// Passes the rebuilt table to `publish`, a piece at a time.
+pub fn Job.run(self, take input: io.Reader, publish: fn([u8]) fails io.Error) {
+  selection = Selection.new(@dialect, @choices, @has_header)
+  var waiting = Spool.new(@memory_bytes), pool = Pool.start(@commands, @dialect, @memory_bytes)
+  answers = @ask_filters(input, selection, edit waiting, edit pool) catch failure {
+    pool.stop()
+    fail failure
+  }
+
+  @rebuild(waiting, selection, answers, publish)
+}
+
+fn Job.ask_filters(
+  self,
+  take input: io.Reader,
+  take selection: Selection,
+  edit waiting: Spool,
+  edit pool: Pool,
+) -> Answers {
+  var splitter = Splitter.new(@dialect)
+  loop {
+    chunk: List<u8>? = match pool.serve_during(() => read_chunk(edit input)) {
+      :chunk(bytes) => bytes
+      :end => none
+      :not_yet => continue
+    }
+
+    splitter.add(
+      chunk,
+      record => for route in selection.routes_of(record) {
+        pool.ask(route.filter, @dialect.value_of(record.field(route.field)))
+      },
+    )
+
+    waiting.add(chunk else break)
+  }
+
+  pool.finish()
+}
+
+// A read that's canceled loses nothing.
+fn read_chunk(edit input: io.Reader) -> Arrival {
+  chunk = input.next() catch io.Error { reason: :canceled, .. } { return :not_yet }
+  :chunk(chunk else return :end)
+}
+
+fn Job.rebuild(
+  self,
+  take waiting: Spool,
+  take selection: Selection,
+  take answers: Answers,
+  publish: fn([u8]) fails io.Error,
+) {
+  var splitter = Splitter.new(@dialect), out = List<u8>()
+  loop {
+    if not tasks.yield_now() { fail Interrupted {} }
+
+    chunk = waiting.next()
+    splitter.add(chunk, record => {
+      routes = selection.routes_of(record)
+      stitch.put_record(edit out, @dialect, record, routes, (filter, _) => answers.next(filter))
+    })
+
+    publish(out)
+    out.clear()
+    if chunk is none { return }
+  }
+}
