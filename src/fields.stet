@@ -1,7 +1,7 @@
 // How one field is spelled in a table: where it ends, what its value is, and how to write a value.
 
-pub data Dialect { delimiter: u8 = ',', has_quotes: Bool = true }
-  where delimiter != '\n' and delimiter != '\r' and delimiter != '"'
+pub type Delimiter = u8 where it != '\n' and it != '\r' and it != '"'
+pub data Dialect { delimiter: Delimiter = ',', has_quotes: Bool = true }
 
 // A quote is special only at the start of a field, so `5" nail` is a plain field.
 pub fn Dialect.is_quoted(self, text: [u8]) -> Bool {

@@ -1,6 +1,7 @@
 // pipefield [FILE] -f COLUMNS COMMAND... [-o FILE]
 import cli
 import io
+import settings
 import system
 import ./fields { Dialect }
 import ./filters { FilterFailed, Interrupted }
@@ -9,22 +10,40 @@ import ./messages
 import ./records { Malformed }
 import ./selection { BadColumn, Choice, ShortRecord }
 
-const memory_bytes = 4 << 20
-
 // Sends chosen fields of a delimited table through filters, and stitches the answers back in.
 data Options {
   file: cli.FileOrDash?,        // the table (default: standard input)
   filters: List<(Text, Text)>,  // send these columns, such as 2 or 2,5, through a shell command
-  output: cli.FileOrDash?,      // where to publish the table (default: standard output)
+  output: cli.FileOrDash?,      // where to publish the table
   header: Bool,                 // leave the first record alone, and let it name the columns
+  delimiter: Delimiter = ",",   // one character, or "tab"
+  no_quotes: Bool,              // treat " as an ordinary character
+  buffer: ByteCount = "4M",     // how much of each queue stays in memory before it moves to $TMPDIR
 } where filters.size > 0, "at least one filter is needed"
 
 Options is cli.Cli {
   file as "FILE",
   filters as "-f --filter COLUMNS COMMAND",
   output as "-o --output FILE",
-  header as "-H --header"
+  header as "-H --header",
+  delimiter as "-d --delimiter CHAR",
+  buffer as "--buffer SIZE"
 }
+
+type Delimiter = Text
+  where parse_delimiter(it) is not none,
+    "has to be \"tab\", or one ASCII character other than a quote or a line break"
+
+type ByteCount = Text where parse_size(it) is not none, "has to be a size, such as 4096 or 64M"
+
+fn parse_delimiter(text: Str) -> fields.Delimiter? {
+  match text {
+    "tab" | `\t` => '\t'
+    else => if text.size == 1 { fields.Delimiter.of(text[0]) } else { none }
+  }
+}
+
+fn parse_size(text: Str) -> Size? { Size.of(try settings.SizeBase.binary.parse_size(text)) }
 
 fn job_for(options: Options) -> Job {
   var choices = List<Choice>(), commands = List<Text>()
@@ -36,7 +55,14 @@ fn job_for(options: Options) -> Job {
     commands.push(command)
   }
 
-  Job { dialect: Dialect {}, has_header: options.header, choices, commands, memory_bytes }
+  delimiter = parse_delimiter(options.delimiter) else panic("its type checks it")
+  Job {
+    dialect: Dialect { delimiter, has_quotes: not options.no_quotes },
+    has_header: options.header,
+    choices,
+    commands,
+    memory_bytes: parse_size(options.buffer) else panic("its type checks it"),
+  }
 }
 
 // The output is opened first, so that a wrong name is noticed before the filters do their work. A

@@ -89,3 +89,27 @@ test "a wrong command line, table or file has its own message" with scenarios {
     expect run_command("nobody -f 1 cat") == refused(3, "nobody: no such file or folder")
   })
 }
+
+test "the delimiter and the quotes can be chosen" with scenarios {
+  with_tool(() => {
+    expect run_command("-d ';' -f 2 upper", "a,b;\"c;d\";e\n") == printed("a,b;\"C;D\";e\n")
+    expect run_command("-d tab --no-quotes -f 2 upper", "\"a\tb\"\tc\n") == printed("\"a\tB\"\tc\n")
+    expect run_command("-d : --no-quotes -f 1 number", "a:b\n") == refused(
+      1,
+      "filter 'number' gave an answer, on its line 1, that has the delimiter or a line break, "
+        + "which needs quotes",
+    )
+    for option in ["-d ab", "-d ''", "-d '\"'", "-d é", "--buffer lots"] {
+      expect run_command("people -f 1 cat {option}").exit_code == 2
+    }
+  })
+}
+
+test "the disk is used only when the buffer is too small" with scenarios {
+  with_tool(() => {
+    expect run_command("TMPDIR=nowhere -f 1 upper", "a,b\n") == printed("A,b\n")
+    expect run_command("TMPDIR=nowhere -f 1 upper --buffer 3", "a,b\n")
+      == refused(3, "nowhere: no such file or folder")
+    expect run_command("-f 1 upper --buffer 3", "a,b\n") == printed("A,b\n")
+  })
+}
