@@ -17,18 +17,24 @@ pub data BadAnswer { line: Int, flaw: Flaw }
 
 pub type Exchange {
   dialect: Dialect,
+  is_pure: Bool,
   pub readonly tally: Tally,
   values: Spool,
   answers: Spool,
   // The output is read twice: to check it as it arrives, and later to stitch it in.
   arriving: streams.LineReader,
   replayed: streams.LineReader,
+  // For a pure filter only: each value in the order it was sent, and the answers read back so far.
+  distinct_values: Set<List<u8>> = Set(),
+  distinct_answers: List<List<u8>> = [],
   scratch: List<u8> = [],
 }
 
-pub fn Exchange.new(dialect: Dialect, memory_bytes: Size) -> Exchange {
+// A pure filter is one whose answer depends on the value alone.
+pub fn Exchange.new(dialect: Dialect, is_pure: Bool, memory_bytes: Size) -> Exchange {
   Exchange {
     dialect,
+    is_pure,
     tally: Tally.new(),
     values: Spool.new(memory_bytes),
     answers: Spool.new(memory_bytes),
@@ -37,8 +43,10 @@ pub fn Exchange.new(dialect: Dialect, memory_bytes: Size) -> Exchange {
   }
 }
 
-// Queues a value for the filter.
+// Queues a value for the filter, unless it's pure and has had that value already.
 pub fn Exchange.ask(edit self, value: [u8]) {
+  if @is_pure and not @distinct_values.add(value) { return }
+
   @scratch.clear()
   escaping.put_line(edit @scratch, value)
   @values.add(@scratch)
@@ -68,8 +76,16 @@ fn Exchange.check_lines(edit self, take chunk: List<u8>, has_ended: Bool) {
   }
 }
 
-// Returns the answers in the order in which their values were asked, once they've all arrived.
-pub fn Exchange.next_answer(edit self) -> List<u8> {
+// Once all the answers have arrived, call this for each value in the order of the calls of `ask`.
+pub fn Exchange.answer_to(edit self, value: [u8]) -> List<u8> {
+  if not @is_pure { return @next_answer() }
+
+  position = @distinct_values.position(value) else panic("the value was asked")
+  if position == @distinct_answers.size { @distinct_answers.push(@next_answer()) }
+  @distinct_answers[position]
+}
+
+fn Exchange.next_answer(edit self) -> List<u8> {
   has_line = @replayed.next(() => @answers.next()) catch streams.LineTooLong(_) {
     panic("lines have no limit")
   }

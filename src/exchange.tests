@@ -16,26 +16,39 @@ fn Exchange.receive_all(edit self, output: [u8], chunk_size: Int = 1) {
   @end_output()
 }
 
-test "a filter that echoes its input gives each value back" (values: List<List<u8>>, size: u8) {
-  var exchange = Exchange.new(Dialect {}, size)
+test "a filter that echoes its input gives each value back" (
+  values: List<List<u8>>,
+  is_pure: Bool,
+  size: u8,
+) {
+  var exchange = Exchange.new(Dialect {}, is_pure, size)
   for value in values { exchange.ask(value) }
   exchange.receive_all(exchange.all_input(), Int(size) + 1)
   expect exchange.tally.verdict(true, true) == :complete
-  for value in values { expect exchange.next_answer() == value }
+  for value in values { expect exchange.answer_to(value) == value }
+}
+
+test "a pure filter gets each value once, and its answer is used for every repeat" {
+  values = ["a", "b", "a", "", "b", ""]
+  var exchange = Exchange.new(Dialect {}, true, 100)
+  for value in values { exchange.ask(value) }
+  expect exchange.all_input() == "a\nb\n\n".bytes
+  exchange.receive_all("1\n2\n3\n")
+  expect values.map(value => exchange.answer_to(value)).join([]) == "121323".bytes
 }
 
 test "a byte-order mark in an answer is data, and the last answer needs no line ending" {
-  var exchange = Exchange.new(Dialect {}, 100)
+  var exchange = Exchange.new(Dialect {}, false, 100)
   exchange.receive_all("\u{feff}\n\u{feff}", each(1, 100))
   expect exchange.next_answer() == "\u{feff}".bytes
   expect exchange.next_answer() == "\u{feff}".bytes
 }
 
 test "an answer that can't be used is refused when it arrives" {
-  var quoted = Exchange.new(Dialect {}, 100)
+  var quoted = Exchange.new(Dialect {}, false, 100)
   expect quoted.receive_all("a,b\nc\\") fails BadAnswer { line: 2, flaw: :bad_escape }
 
-  var plain = Exchange.new(Dialect { has_quotes: false }, 100)
+  var plain = Exchange.new(Dialect { has_quotes: false }, false, 100)
   expect plain.receive(each("a,b\n", "a\\nb\n").bytes) fails BadAnswer {
     line: 1,
     flaw: :needs_quotes,

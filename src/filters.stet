@@ -11,6 +11,9 @@ import ./fields { Dialect }
 // How long a filter's processes get to end by themselves before they're killed.
 const grace = 1s
 
+// `is_pure` declares that the command's answer depends on the value alone.
+pub data Declared { command: Text, is_pure: Bool = false }
+
 pub type Fault =
   | did_not_succeed(exec.ExitStatus)
   | output_cut_short
@@ -34,7 +37,7 @@ pub type Pool { filters: List<Filter>, processes: Children<Size>, has_all_values
 // The answers of filters that have all ended well. Only `Pool.finish` makes one.
 pub type Answers { filters: List<Filter> }
 
-pub fn Pool.start(commands: [Text], dialect: Dialect, memory_bytes: Size) -> Pool {
+pub fn Pool.start(declared: [Declared], dialect: Dialect, memory_bytes: Size) -> Pool {
   options = exec.Start {
     input: :pipe,
     output: :pipe,
@@ -43,11 +46,12 @@ pub fn Pool.start(commands: [Text], dialect: Dialect, memory_bytes: Size) -> Poo
   }
 
   var pool = Pool { filters: [], processes: Children<Size>.new(max_queued_bytes: 0) }
-  for index, command in commands {
+  for index, filter in declared {
+    Declared { command, is_pure } = filter
     started = exec.start(exec.any_program("/bin/sh", ["-c", command]), options)
     is_new = pool.processes.add(index, started, stop: exec.StopOptions { grace })
     if not is_new { panic("each filter has its own index") }
-    pool.filters.push(Filter { command, exchange: Exchange.new(dialect, memory_bytes) })
+    pool.filters.push(Filter { command, exchange: Exchange.new(dialect, is_pure, memory_bytes) })
   }
 
   pool
@@ -79,7 +83,10 @@ pub fn Pool.finish(edit self) -> Answers {
 // Sends SIGTERM to the filters that are still running, and waits until they're gone.
 pub fn Pool.stop(edit self) { @processes.stop_all() }
 
-pub fn Answers.next(edit self, filter: Size) -> List<u8> { @filters[filter].exchange.next_answer() }
+// Call this for each value in the order of the calls of `Pool.ask`.
+pub fn Answers.answer_to(edit self, filter: Size, value: [u8]) -> List<u8> {
+  @filters[filter].exchange.answer_to(value)
+}
 
 fn Pool.feed(edit self, index: Size) {
   edit filter = @filters[index]

@@ -3,7 +3,7 @@
 import io
 import tasks
 import ./fields { Dialect }
-import ./filters { Answers, Interrupted, Pool }
+import ./filters { Answers, Declared, Interrupted, Pool }
 import ./records { Splitter }
 import ./selection { Choice, Selection }
 import ./spool { Spool }
@@ -13,7 +13,7 @@ pub data Job {
   dialect: Dialect,
   has_header: Bool,
   choices: List<Choice>,
-  commands: List<Text>,
+  filters: List<Declared>,
   memory_bytes: Size,
 }
 
@@ -22,7 +22,7 @@ type Arrival = chunk(List<u8>) | end | not_yet
 // Passes the rebuilt table to `publish`, a piece at a time.
 pub fn Job.run(self, take input: io.Reader, publish: fn([u8]) fails io.Error) {
   selection = Selection.new(@dialect, @choices, @has_header)
-  var waiting = Spool.new(@memory_bytes), pool = Pool.start(@commands, @dialect, @memory_bytes)
+  var waiting = Spool.new(@memory_bytes), pool = Pool.start(@filters, @dialect, @memory_bytes)
   answers = @ask_filters(input, selection, edit waiting, edit pool) catch failure {
     pool.stop()
     fail failure
@@ -79,7 +79,9 @@ fn Job.rebuild(
     chunk = waiting.next()
     splitter.add(chunk, record => {
       routes = selection.routes_of(record)
-      stitch.put_record(edit out, @dialect, record, routes, (filter, _) => answers.next(filter))
+      stitch.put_record(edit out, @dialect, record, routes, (filter, value) => {
+        answers.answer_to(filter, value)
+      })
     })
 
     publish(out)

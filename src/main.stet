@@ -4,7 +4,7 @@ import io
 import settings
 import system
 import ./fields { Dialect }
-import ./filters { FilterFailed, Interrupted }
+import ./filters { Declared, FilterFailed, Interrupted }
 import ./job { Job }
 import ./messages
 import ./records { Malformed }
@@ -12,18 +12,20 @@ import ./selection { BadColumn, Choice, ShortRecord }
 
 // Sends chosen fields of a delimited table through filters, and stitches the answers back in.
 data Options {
-  file: cli.FileOrDash?,        // the table (default: standard input)
-  filters: List<(Text, Text)>,  // send these columns, such as 2 or 2,5, through a shell command
-  output: cli.FileOrDash?,      // where to publish the table
-  header: Bool,                 // leave the first record alone, and let it name the columns
-  delimiter: Delimiter = ",",   // one character, or "tab"
-  no_quotes: Bool,              // treat " as an ordinary character
-  buffer: ByteCount = "4M",     // how much of each queue stays in memory before it moves to $TMPDIR
-} where filters.size > 0, "at least one filter is needed"
+  file: cli.FileOrDash?,             // the table (default: standard input)
+  filters: List<(Text, Text)>,       // send columns, such as 2 or 2,5, through a shell command
+  pure_filters: List<(Text, Text)>,  // the same, but send each distinct value only once
+  output: cli.FileOrDash?,           // where to publish the table
+  header: Bool,                      // leave the first record alone, and let it name the columns
+  delimiter: Delimiter = ",",        // one character, or "tab"
+  no_quotes: Bool,                   // treat " as an ordinary character
+  buffer: ByteCount = "4M",          // memory for each queue, beyond which it moves to $TMPDIR
+} where filters.size + pure_filters.size > 0, "at least one --filter or --pure is needed"
 
 Options is cli.Cli {
   file as "FILE",
   filters as "-f --filter COLUMNS COMMAND",
+  pure_filters as "-p --pure COLUMNS COMMAND",
   output as "-o --output FILE",
   header as "-H --header",
   delimiter as "-d --delimiter CHAR",
@@ -46,13 +48,15 @@ fn parse_delimiter(text: Str) -> fields.Delimiter? {
 fn parse_size(text: Str) -> Size? { Size.of(try settings.SizeBase.binary.parse_size(text)) }
 
 fn job_for(options: Options) -> Job {
-  var choices = List<Choice>(), commands = List<Text>()
-  for (columns, command) in options.filters {
-    for column in system.raw_name_bytes(columns).split(',') {
-      choices.push(Choice { column, filter: commands.size })
-    }
+  var choices = List<Choice>(), declared = List<Declared>()
+  for (given, is_pure) in [(options.filters, false), (options.pure_filters, true)] {
+    for (columns, command) in given {
+      for column in system.raw_name_bytes(columns).split(',') {
+        choices.push(Choice { column, filter: declared.size })
+      }
 
-    commands.push(command)
+      declared.push(Declared { command, is_pure })
+    }
   }
 
   delimiter = parse_delimiter(options.delimiter) else panic("its type checks it")
@@ -60,7 +64,7 @@ fn job_for(options: Options) -> Job {
     dialect: Dialect { delimiter, has_quotes: not options.no_quotes },
     has_header: options.header,
     choices,
-    commands,
+    filters: declared,
     memory_bytes: parse_size(options.buffer) else panic("its type checks it"),
   }
 }

@@ -113,3 +113,13 @@ test "the disk is used only when the buffer is too small" with scenarios {
     expect run_command("-f 1 upper --buffer 3", "a,b\n") == printed("A,b\n")
   })
 }
+
+test "a pure filter gets each value once, however it's quoted and whichever column has it"
+    with scenarios {
+  with_tool(() => {
+    expect run_command("-p 1,2 number -f 3 number", "a,b,a\n\"b\",a,a\n")
+      == printed("1:a,2:b,1:a\n\"2:b\",1:a,2:a\n")
+    expect run_command("-p 1 add", "a\na\n")
+      == refused(1, "filter 'add' returned too many lines: more than 1 for 1 value")
+  })
+}
