@@ -2,7 +2,9 @@
 import cli
 import io
 import settings
+import sockets
 import system
+import tasks
 import ./fields { Dialect }
 import ./filters { Declared, FilterFailed, Interrupted }
 import ./job { Job }
@@ -81,10 +83,10 @@ fn report(exit_code: u8, message: Str) -> u8 {
   io.report(exit_code, "pipefield: {system.unquoted_line(message)}")
 }
 
-fn main() -> u8 {
-  options = cli.read<Options>("pipefield") catch e { return cli.report(e) }
+fn run_and_report(options: Options) -> u8 {
   run(options) catch failure {
     return match failure {
+      _ if tasks.is_canceled() => 3  // The signal explains it.
       FilterFailed(e) => report(1, messages.for_filter(e))
       BadColumn(e) => report(2, messages.for_column(e))
       ShortRecord(e) => report(2, messages.for_short_record(e))
@@ -95,4 +97,14 @@ fn main() -> u8 {
   }
 
   0
+}
+
+fn main() -> u8 {
+  options = cli.read<Options>("pipefield") catch e { return cli.report(e) }
+
+  // A signal cancels the run, which stops the filters and removes the unfinished output.
+  (exit_code, received) =
+    sockets.until_signal([:int, :term, :hup], 3s, () => run_and_report(options))
+  if received is some(signal) { Signals.exit_with_signal(signal) }
+  exit_code
 }

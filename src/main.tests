@@ -1,5 +1,5 @@
 // These tests run the real main on a simulated machine, where `shell` stands in for /bin/sh.
-import server/scenarios { CommandResult, read_file, run_command }
+import server/scenarios { CommandResult, main_host, read_file, run_command, start_command }
 
 // The filters that the tests use. All but `cat` read everything before they answer.
 fn shell() -> u8 {
@@ -121,5 +121,31 @@ test "a pure filter gets each value once, however it's quoted and whichever colu
       == printed("1:a,2:b,1:a\n\"2:b\",1:a,2:a\n")
     expect run_command("-p 1 add", "a\na\n")
       == refused(1, "filter 'add' returned too many lines: more than 1 for 1 value")
+  })
+}
+
+fn file_names() -> List<Text> {
+  main_host().run_function(() => io.list_names(".") catch e { panic("can't list the files: {e}") })
+}
+
+test "a signal ends the run, and leaves the old output and nothing else" with scenarios {
+  with_tool(() => {
+    names_before = file_names()
+    process = start_command("-f 1 upper -o out")
+    process.type_text("a\n")
+    expect process.wait_for_exit(1m) is none
+    process.signal(:term)
+    expect process.wait_for_exit(1m) == 143
+    expect process.stderr() == ""
+    expect read_file("out") == "old"
+    expect file_names() == names_before
+  })
+}
+
+test "whatever fails, the output file is the old one or the whole new table" with scenarios {
+  with_tool(() => {
+    scenarios.check_all_or_nothing("people -f 1 upper -p 2 cat --buffer 4 -o out", reads: [
+      "out -f 1 cat",
+    ])
   })
 }

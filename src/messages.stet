@@ -11,11 +11,12 @@ pub fn for_filter(failure: FilterFailed) -> Text {
 fn for_fault(fault: Fault) -> Text {
   match fault {
     :did_not_succeed(status) => for_status(status)
-    :output_cut_short => "left a process behind that was still writing"
-    :too_many(values) => "returned too many lines: more than {values} for {count_values(values)}"
+    :output_cut_short => "left a process running, so its output may be incomplete"
+    :too_many(values) =>
+      "returned too many lines: more than {values.with_commas()} for {count_values(values)}"
     :too_few(answers, values, has_all_values) => {
       bound = if has_all_values { "" } else { "at least " }
-      "returned too few lines: {answers} for {bound}{count_values(values)}"
+      "returned too few lines: {answers.with_commas()} for {bound}{count_values(values)}"
     }
     :bad_answer(bad) => "gave an answer, on its line {bad.line}, that {bad.flaw.message}"
   }
