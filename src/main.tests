@@ -149,3 +149,83 @@ test "whatever fails, the output file is the old one or the whole new table" wit
     ])
   })
 }
+
+// A model of the whole program. It builds the input and the output from cells, and parses nothing.
+table Cell | spelling: Str   | sent: Str   | numbered: Str {
+  empty    | ""              | ""          | "#:"
+  word     | "a"             | "a"         | "#:a"
+  quoted   | "\"a\""         | "a"         | "\"#:a\""
+  inches   | "5\""           | "5\""       | "\"#:5\"\"\""
+  awkward  | "\",\"\"\r\n\"" | ",\"\\r\\n" | "\"#:,\"\"\r\n\""
+  slash    | "\\n\t"         | "\\\\n\\t"  | "#:\\n\t"
+}
+
+table Ending | text: Str {
+  unix       | "\n"
+  windows    | "\r\n"
+  gap        | "\n\n"
+}
+
+// What happens to a column. The columns of one kind share a filter.
+type Treatment = keep | echo | number | number_once
+
+type Row { cells: [Cell; 3], ending: Ending }
+
+fn arguments_for(treatments: [Treatment]) -> Text {
+  var arguments = ""
+  for (treatment, option, command) in [
+    (Treatment.echo, "-f", "cat"),
+    (:number, "-f", "number"),
+    (:number_once, "-p", "number"),
+  ] {
+    columns = [2, 0, 1].filter(at => treatments[at] == treatment).map(at => "{at + 1}")
+    if columns.size > 0 { arguments.add(" {option} {columns.join(",")} {command}") }
+  }
+
+  arguments
+}
+
+fn expected_table(rows: [Row], treatments: [Treatment]) -> Text {
+  var text = "", count = 0, sent_once = List<Text>()
+  for row in rows {
+    for at, cell in row.cells {
+      text.add(match treatments[at] {
+        :keep | :echo => "{cell.spelling}"
+        :number => {
+          count += 1
+          cell.numbered.replace("#", "{count}")
+        }
+        :number_once => {
+          if not sent_once.has(cell.sent) { sent_once.push(cell.sent) }
+          cell.numbered.replace("#", "{(sent_once.find(cell.sent) else panic("it's there")) + 1}")
+        }
+      })
+
+      text.add(if at < 2 { "," } else { row.ending.text })
+    }
+  }
+
+  text
+}
+
+test "the whole program matches a simple model" (
+  rows: List<Row>,
+  treatments: [Treatment; 3],
+  buffer: u8,
+) with scenarios {
+  if treatments.all(treatment => treatment == :keep) { return }
+
+  input = expected_table(rows, [:keep, :keep, :keep])
+  with_tool(() => {
+    expect run_command("--buffer {buffer}{arguments_for(treatments)}", input)
+      == printed(expected_table(rows, treatments))
+  })
+}
+
+test "slow and failing filters and disks give the right table or none" with scenarios {
+  with_tool(() => {
+    outcome = simulate(() => run_command("people -H -f 1 upper -p 2 number --buffer 4 -o out"))
+    whole = "name,city\nANN,\"1:rome, it\"\nBOB,2:oslo\n"
+    expect read_file("out") == whole or (outcome.exit_code != 0 and read_file("out") == "old")
+  })
+}
