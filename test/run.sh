@@ -28,3 +28,56 @@ expect_text err 'no such file or folder'
 
 expect_exit 0 "$PROGRAM" --help
 expect_text out usage
+
+# Filters that go wrong publish nothing, to a file or to standard output.
+seq 50000 > numbers
+echo old > table
+for filter in 'head -n 2' 'sed 1d' 'sed 1p' yes 'cat; exit 1' 'cat; kill -9 $$' no-such-command; do
+  expect_exit 1 "$PROGRAM" numbers -f 1 "$filter"
+  test ! -s out
+  expect_exit 1 "$PROGRAM" numbers -f 1 "$filter" -o table
+  test "$(cat table)" = old
+done
+
+# The count is right here, but a process that's left behind still has the end of the last line.
+expect_exit 1 "$PROGRAM" numbers -f 1 'head -c -3; (sleep 60; echo 00) &'
+expect_text err 'left a process running'
+
+# A filter may answer more than a pipe holds before it reads, or before the table has arrived.
+expect_exit 0 "$PROGRAM" numbers -f 1 'seq 50000; cat > /dev/null'
+cmp numbers out
+(sleep 1; cat numbers) | "$PROGRAM" -f 1 'seq 50000' | cmp numbers -
+
+# A pure filter sees each value once, and its standard error is the program's.
+printf 'a\nb\na\n' > in
+expect_exit 0 "$PROGRAM" in -p 1 'tee seen; echo note >&2'
+cmp in out
+printf 'a\nb\n' | cmp seen -
+expect_text err note
+
+# Waits up to 30 seconds for a command to succeed.
+eventually() {
+  for _ in $(seq 300); do
+    if "$@"; then return; fi
+    sleep 0.1
+  done
+  echo "gave up waiting for: $*"
+  exit 1
+}
+
+# Values reach the filter while the input is still open.
+rm seen
+(echo first; eventually test -s seen; echo second) | "$PROGRAM" -f 1 'tee seen' > out
+printf 'first\nsecond\n' | cmp out -
+
+# SIGTERM ends what the filter started too, and leaves no file behind.
+mkdir quiet
+TMPDIR=quiet "$PROGRAM" numbers --buffer 1K -o quiet/table \
+  -f 1 'sleep 60 & echo $! > pid; wait' &
+eventually test -s pid
+kill $!
+code=0
+wait $! || code=$?
+test "$code" = 143
+test ! -e "/proc/$(cat pid)"
+test -z "$(ls -A quiet)"

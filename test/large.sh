@@ -1,0 +1,27 @@
+#!/bin/sh
+# Runs tables that are far larger than any pipe or buffer through filters that hold their output.
+set -eu
+
+mkdir spools
+export TMPDIR="$PWD/spools"
+
+# Prints a million records, with the given street and the given mark between the parts of the date.
+table() {
+  awk -v street="$1" -v mark="$2" 'BEGIN {
+    for (i = 1; i <= 1000000; i++)
+      printf "%d,\"%d %s,\nFlat %d\",2026%s%02d, \"kept\" as it is\r\n", i, i, street, i % 9, mark, i % 12 + 1
+  }'
+}
+
+table Main - | "$PROGRAM" -o actual \
+  -f 1 'sleep 1; cat' \
+  -f 2 'tac | sed s/Main/High/ | tac' \
+  -p 3 'tee dates | tac | tr - / | tac'
+table High / | cmp actual -
+test "$(wc -l < dates)" = 12
+
+# One field of 50 MB.
+{ printf 'a,"'; head -c 50000000 /dev/zero | tr '\0' x; printf '",b\n'; } > wide
+"$PROGRAM" wide -f 2 'tr x y' | tr y x | cmp wide -
+
+test -z "$(ls -A spools)"
