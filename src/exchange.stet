@@ -45,6 +45,21 @@ pub fn Exchange.new(dialect: Dialect, is_pure: Bool, memory_bytes: Size) -> Exch
 
 // Queues a value for the filter, unless it's pure and has had that value already.
 pub fn Exchange.ask(edit self, value: [u8]) {
+  spec is_repeat = (old @is_pure) and (old @distinct_values).has(value)
+  claim if succeeds {
+    @tally.values == old @tally.values + if is_repeat { 0 } else { 1 }
+  }
+
+  claim if succeeds {
+    Spool.add.calls.size == if is_repeat { 0 } else { 1 }
+  }
+
+  claim if @is_pure {
+    @distinct_values.has(value) and @distinct_values.has_all(old @distinct_values)
+  }
+
+  claim @distinct_values.size <= old @distinct_values.size + 1
+
   if @is_pure and not @distinct_values.add(value) { return }
 
   @scratch.clear()

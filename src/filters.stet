@@ -36,6 +36,11 @@ pub type Pool { filters: List<Filter>, processes: Children<Size>, has_all_values
 
 // The answers of filters that have all ended well. Only `Pool.finish` makes one.
 pub type Answers { filters: List<Filter> }
+  claim every filter in @filters { filter.has_ended_well() }
+
+spec fn Filter.has_ended_well(self) -> Bool {
+  @status is some(:exited(0)) and @exchange.tally.answers == @exchange.tally.values
+}
 
 pub fn Pool.start(declared: [Declared], dialect: Dialect, memory_bytes: Size) -> Pool {
   options = exec.Start {
@@ -70,6 +75,8 @@ pub fn Pool.serve_during<R, E>(edit self, wait: fn() -> R fails E) -> R {
 
 // Tells the filters that there are no more values, and waits for all of their answers.
 pub fn Pool.finish(edit self) -> Answers {
+  claim if succeeds { result.filters.size == old @filters.size }
+
   @has_all_values = true
   while not @check_counts() {
     for index in 0..@filters.size { @feed(index) }
@@ -121,6 +128,10 @@ fn Pool.handle_events(edit self) {
 // Returns whether every filter is complete. It looks at them all, even after one that isn't: a
 // filter that has too many lines is paused, so it would never wake the next wait.
 fn Pool.check_counts(self) -> Bool {
+  claim if succeeds and result {
+    every filter in @filters { filter.has_ended_well() }
+  }
+
   var are_complete = true
   for filter in @filters {
     if not filter.is_complete(@has_all_values) { are_complete = false }

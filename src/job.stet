@@ -21,6 +21,10 @@ type Arrival = chunk(List<u8>) | end | not_yet
 
 // Passes the rebuilt table to `publish`, a piece at a time.
 pub fn Job.run(self, take input: io.Reader, publish: fn([u8]) fails io.Error) {
+  // Only `rebuild` publishes, and an output file is committed only if this succeeds.
+  claim before Job.rebuild(_, _, _, _, _) { Pool.finish returned _ }
+  claim if succeeds { Pool.finish returned _ }
+
   selection = Selection.new(@dialect, @choices, @has_header)
   var waiting = Spool.new(@memory_bytes), pool = Pool.start(@filters, @dialect, @memory_bytes)
   answers = @ask_filters(input, selection, edit waiting, edit pool) catch failure {

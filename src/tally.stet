@@ -13,9 +13,20 @@ pub fn Tally.new() -> Tally { Tally {} }
 
 pub fn Tally.count_value(edit self) { @values += 1 }
 
+spec fn Tally.ended_lines(self) -> Int {
+  if @is_mid_line { @answers - 1 } else { @answers }
+}
+
 // Counts the next chunk of the filter's output.
 pub fn Tally.count_output(edit self, chunk: [u8]) {
-  for byte in chunk {
+  claim @values == old @values
+  claim @ended_lines() == (old self).ended_lines() + chunk.count(byte => byte == '\n')
+  claim @is_mid_line == if chunk.last() is some(last) { last != '\n' } else { old @is_mid_line }
+
+  for at, byte in chunk {
+    invariant @ended_lines() == (old self).ended_lines() + chunk[..at].count(each => each == '\n')
+    invariant @is_mid_line == if at > 0 { chunk[at - 1] != '\n' } else { old @is_mid_line }
+
     if not @is_mid_line { @answers += 1 }
     @is_mid_line = byte != '\n'
   }
@@ -26,6 +37,15 @@ pub fn Tally.is_ahead(self) -> Bool { @answers > @values }
 
 // Gives a verdict as soon as nothing that's still to come could change it.
 pub fn Tally.verdict(self, has_all_values: Bool, has_all_answers: Bool) -> Verdict {
+  claim (result is :complete) == (has_all_values and has_all_answers and @answers == @values)
+
+  // A filter is never refused while its count could still come right.
+  claim if result is :too_many { has_all_values and @answers > @values }
+  claim if result is :too_few { has_all_answers and @answers < @values }
+
+  // After the table's end, nobody waits for a filter that has exited, or is paused for being ahead.
+  claim if has_all_values and (has_all_answers or @is_ahead()) { result is not :undecided }
+
   if has_all_values and @answers > @values { return :too_many }
   if has_all_answers and @answers < @values { return :too_few }
   if has_all_values and has_all_answers { :complete } else { :undecided }
