@@ -22,7 +22,11 @@ table byte_for(letter: u8) -> u8? {
 
 // Appends `value` as one line.
 pub fn put_line(edit out: List<u8>, value: [u8]) {
-  for byte in value {
+  claim out == old out + escaped(value) + ['\n']
+
+  for at, byte in value {
+    invariant out + escaped(value[at..]) == old out + escaped(value)
+
     if letter_for(byte) is some(letter) {
       out.push('\\')
       out.push(letter)
@@ -37,13 +41,26 @@ pub fn put_line(edit out: List<u8>, value: [u8]) {
 // Returns the value that a line spells, or none if it has a backslash that begins no escape. The
 // line may end with LF, CR LF or nothing.
 pub fn read_line(line: [u8]) -> List<u8>? {
+  // Whatever `put_line` writes reads back as the same value.
+  claim every value: [u8] {
+    if line == escaped(value) + ['\n'] { result is some(found) and found == value }
+  } by {
+    round_trip(value)
+  }
+
   unescape(line.strip_suffix("\r\n") else line.strip_suffix("\n") else line)
 }
 
 fn unescape(text: [u8]) -> List<u8>? {
+  claim (result is not none) == is_well_formed(text)
+  claim if result is some(found) { found == unescaped(text) }
+
   var value = List<u8>(), at = 0
   value.reserve(text.size)
   while at < text.size {
+    invariant at <= text.size and value + unescaped(text[at..]) == unescaped(text)
+    invariant is_well_formed(text[at..]) == is_well_formed(text)
+
     if text[at] == '\\' {
       value.push(try byte_for(try text.get(at + 1)))
       at += 2
@@ -54,4 +71,33 @@ fn unescape(text: [u8]) -> List<u8>? {
   }
 
   value
+}
+
+spec fn escaped(value: [u8]) -> [u8] {
+  // No value can break its line, or hide a tab or a NUL from a filter that splits on them.
+  claim every byte in result { byte != '\n' and byte != '\r' and byte != '\t' and byte != 0 }
+
+  first = value.first() else return []
+  (if letter_for(first) is some(letter) { ['\\', letter] } else { [first] }) + escaped(value[1..])
+}
+
+spec fn is_well_formed(text: [u8]) -> Bool {
+  if text.size == 0 { return true }
+  if text[0] != '\\' { return is_well_formed(text[1..]) }
+  text.size > 1 and byte_for(text[1]) is not none and is_well_formed(text[2..])
+}
+
+spec fn unescaped(text: [u8]) -> [u8] {
+  if text.size == 0 { return [] }
+  if text[0] == '\\' and text.size > 1 and byte_for(text[1]) is some(byte) {
+    [byte] + unescaped(text[2..])
+  } else {
+    [text[0]] + unescaped(text[1..])
+  }
+}
+
+proof fn round_trip(value: [u8]) {
+  claim is_well_formed(escaped(value)) and unescaped(escaped(value)) == value
+
+  if value.size > 0 { round_trip(value[1..]) }
 }
