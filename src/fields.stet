@@ -14,6 +14,9 @@ pub fn Dialect.field_size(self, text: [u8]) -> Size? {
 }
 
 fn Dialect.plain_size(self, text: [u8]) -> Size {
+  claim result <= text.size and @is_field_end(text, result)
+  claim every at in 0..result { not @is_field_end(text, at) }
+
   for at, byte in text {
     if byte == @delimiter or byte == '\n' { return at }
     if byte == '\r' and at + 1 < text.size and text[at + 1] == '\n' { return at }
@@ -23,8 +26,14 @@ fn Dialect.plain_size(self, text: [u8]) -> Size {
 }
 
 fn quoted_size(text: [u8]) -> Size? {
+  require text.size > 0
+
+  claim (result else 0) == closing_end(text, 1)
+
   var at = 1
   while at < text.size {
+    invariant closing_end(text, at) == closing_end(text, 1)
+
     if text[at] != '"' {
       at += 1
     } else if at + 1 < text.size and text[at + 1] == '"' {
@@ -39,11 +48,15 @@ fn quoted_size(text: [u8]) -> Size? {
 
 // Returns what a whole field says, without its quotes.
 pub fn Dialect.value_of(self, field: [u8]) -> List<u8> {
+  claim result == if @is_quoted(field) { undoubled(field, 1) } else { field }
+
   if not @is_quoted(field) { return copy field }
 
   var value = List<u8>(), at = 1
   value.reserve(field.size)
   while at < field.size - 1 {
+    invariant value + undoubled(field, at) == undoubled(field, 1)
+
     value.push(field[at])
     at += if field[at] == '"' { 2 } else { 1 }
   }
@@ -68,14 +81,91 @@ fn Dialect.needs_quotes(self, value: [u8]) -> Bool {
 }
 
 fn quote(value: [u8]) -> List<u8> {
+  claim result == ['"'] + doubled(value) + ['"']
+
   var field = List<u8>()
   field.reserve(value.size + 2)
   field.push('"')
-  for byte in value {
+  for at, byte in value {
+    invariant field + doubled(value[at..]) == ['"'] + doubled(value)
+
     field.push(byte)
     if byte == '"' { field.push('"') }
   }
 
   field.push('"')
   field
+}
+
+// An answer can't spill into another field or record. Whatever it is, it's read back as one field
+// that says the same, wherever `text` has it before a delimiter, a line ending or the table's end.
+pub proof fn an_answer_stays_in_its_field(
+  dialect: Dialect,
+  answer: List<u8>,
+  prefers_quotes: Bool,
+  text: [u8],
+) {
+  require dialect.can_hold(answer)
+
+  spec field = dialect.field_for(answer, prefers_quotes)
+  claim dialect.value_of(field) == answer
+  claim if text.starts_with(field) and dialect.is_field_end(text, field.size) {
+    dialect.field_size(text) == field.size
+  }
+
+  if dialect.is_quoted(field) {
+    quotes_read_back(answer, field, 1)
+    if text.starts_with(field) { quotes_close(answer, text, 1) }
+  }
+}
+
+spec fn Dialect.is_field_end(self, text: [u8], at: Int) -> Bool {
+  at == text.size
+    or text.get(at) == @delimiter
+    or text.get(at) == '\n'
+    or (text.get(at) == '\r' and text.get(at + 1) == '\n')
+}
+
+spec fn doubled(value: [u8]) -> [u8] {
+  first = value.first() else return []
+  (if first == '"' { ['"', '"'] } else { [first] }) + doubled(value[1..])
+}
+
+// What a quoted field says from `at` on.
+spec fn undoubled(field: [u8], at: Int) -> [u8] {
+  decreases field.size - at
+
+  if at < 0 or at >= field.size - 1 { return [] }
+  [field[at]] + undoubled(field, at + if field[at] == '"' { 2 } else { 1 })
+}
+
+// Where the quote that's open at `at` ends, or 0 if it doesn't.
+spec fn closing_end(text: [u8], at: Int) -> Int {
+  decreases text.size - at
+
+  if at < 0 or at >= text.size { return 0 }
+  if text[at] != '"' { return closing_end(text, at + 1) }
+  if text.get(at + 1) == '"' { closing_end(text, at + 2) } else { at + 1 }
+}
+
+proof fn quotes_read_back(value: [u8], field: [u8], at: Int) {
+  require 0 <= at <= field.size and field[at..] == doubled(value) + ['"']
+
+  claim undoubled(field, at) == value
+
+  if value.size > 0 {
+    quotes_read_back(value[1..], field, at + if value[0] == '"' { 2 } else { 1 })
+  }
+}
+
+proof fn quotes_close(value: [u8], text: [u8], at: Int) {
+  spec end = at + doubled(value).size + 1
+
+  require 0 <= at and end <= text.size and text[at..end] == doubled(value) + ['"']
+
+  claim if text.get(end) != '"' { closing_end(text, at) == end }
+
+  if value.size > 0 {
+    quotes_close(value[1..], text, at + if value[0] == '"' { 2 } else { 1 })
+  }
 }
