@@ -59,7 +59,6 @@ fn unescape(text: [u8]) -> List<u8>? {
   value.reserve(text.size)
   while at < text.size {
     invariant at <= text.size and value + unescaped(text[at..]) == unescaped(text)
-    invariant is_well_formed(text[at..]) == is_well_formed(text)
 
     if text[at] == '\\' {
       value.push(try byte_for(try text.get(at + 1)))

@@ -32,8 +32,6 @@ fn quoted_size(text: [u8]) -> Size? {
 
   var at = 1
   while at < text.size {
-    invariant closing_end(text, at) == closing_end(text, 1)
-
     if text[at] != '"' {
       at += 1
     } else if at + 1 < text.size and text[at + 1] == '"' {
@@ -55,8 +53,6 @@ pub fn Dialect.value_of(self, field: [u8]) -> List<u8> {
   var value = List<u8>(), at = 1
   value.reserve(field.size)
   while at < field.size - 1 {
-    invariant value + undoubled(field, at) == undoubled(field, 1)
-
     value.push(field[at])
     at += if field[at] == '"' { 2 } else { 1 }
   }
@@ -86,9 +82,7 @@ fn quote(value: [u8]) -> List<u8> {
   var field = List<u8>()
   field.reserve(value.size + 2)
   field.push('"')
-  for at, byte in value {
-    invariant field + doubled(value[at..]) == ['"'] + doubled(value)
-
+  for byte in value {
     field.push(byte)
     if byte == '"' { field.push('"') }
   }

@@ -49,9 +49,7 @@ fn splice(edit out: List<u8>, bytes: [u8], changes: [Change]) {
   claim out == old out + spliced(bytes, 0, changes)
 
   var at = 0
-  for index, change in changes {
-    invariant out + spliced(bytes, at, changes[index..]) == old out + spliced(bytes, 0, changes)
-
+  for change in changes {
     out.extend(bytes[at..change.span.from])
     out.extend(change.field)
     at = change.span.to

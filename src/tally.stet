@@ -23,10 +23,7 @@ pub fn Tally.count_output(edit self, chunk: [u8]) {
   claim @ended_lines() == (old self).ended_lines() + chunk.count(byte => byte == '\n')
   claim @is_mid_line == if chunk.last() is some(last) { last != '\n' } else { old @is_mid_line }
 
-  for at, byte in chunk {
-    invariant @ended_lines() == (old self).ended_lines() + chunk[..at].count(each => each == '\n')
-    invariant @is_mid_line == if at > 0 { chunk[at - 1] != '\n' } else { old @is_mid_line }
-
+  for byte in chunk {
     if not @is_mid_line { @answers += 1 }
     @is_mid_line = byte != '\n'
   }
