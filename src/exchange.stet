@@ -58,7 +58,8 @@ pub fn Exchange.ask(edit self, value: [u8]) {
     @distinct_values.has(value) and @distinct_values.has_all(old @distinct_values)
   }
 
-  claim @distinct_values.size <= old @distinct_values.size + 1
+  claim @is_pure == old @is_pure
+  claim @distinct_values.size == old @distinct_values.size + Int(@is_pure and not is_repeat)
 
   if @is_pure and not @distinct_values.add(value) { return }
 
