@@ -18,3 +18,35 @@ SPEC.md is a brief. These are the choices that the owner is most likely to want 
 6. A filter that I declared to depend on the value alone gets each value once. Any other filter
    gets every value.
 7. My output file is the old one or the whole new table, never a part.
+
+## Other rules
+Tables
+- Lines end with LF or CR LF, and the last needs neither. A CR by itself is data.
+- An empty line isn't a record, and passes through. So does a byte-order mark at the start.
+- A quote is special only at the start of a field. One that's never closed, or text after a closing
+  quote, is an error in any column.
+- Records may have different numbers of fields, as long as each has the chosen columns.
+- A number always means a column's position. Choose a column by number if its heading is a number,
+  has a comma or is repeated. No column may be chosen twice.
+
+Answers
+- A filter with several columns gets each record's values from left to right.
+- An answer may end with LF or CR LF, and the last needs neither.
+- An answer that equals its value keeps the field's spelling. Any other is quoted if the field was,
+  or if it has to be.
+- An empty answer for a record's only field is written as `""`. With `--no-quotes` it leaves an
+  empty line.
+- With `--no-quotes`, an answer is refused if it has the delimiter or a line feed, or ends with a
+  carriage return.
+
+Filters
+- Every filter is started, even for an empty table. There's no time limit. Its standard error is
+  the program's, but it can't read from the terminal.
+- A filter may answer without reading. Only its count and its exit code are judged.
+- The first fault ends the run. The other filters get SIGTERM, and SIGKILL a second later.
+- A process that outlives its filter by a second is killed, and the run fails.
+
+Publishing
+- Standard output gets nothing until all the answers are counted. A signal or an I/O error after
+  that can still cut it short.
+- SIGKILL or a power cut can leave a hidden, unfinished file beside the `-o` file.
