@@ -49,4 +49,6 @@ Filters
 Publishing
 - Standard output gets nothing until all the answers are counted. A signal or an I/O error after
   that can still cut it short.
-- SIGKILL or a power cut can leave a hidden, unfinished file beside the `-o` file.
+- SIGHUP, SIGINT, SIGQUIT, SIGTERM and SIGXCPU stop the filters and remove the unfinished output.
+  Any other signal that kills the program, such as SIGKILL or SIGUSR1, can leave a hidden,
+  unfinished file beside the `-o` file. So can a power cut, or running out of memory.

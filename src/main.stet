@@ -104,7 +104,7 @@ fn main() -> u8 {
 
   // A signal cancels the run, which stops the filters and removes the unfinished output.
   (exit_code, received) =
-    sockets.until_signal([:int, :term, :hup], 3s, () => run_and_report(options))
+    sockets.until_signal([:int, :term, :hup, :quit, :xcpu], 3s, () => run_and_report(options))
   if received is some(signal) { Signals.exit_with_signal(signal) }
   exit_code
 }

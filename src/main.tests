@@ -1,4 +1,5 @@
 // These tests run the real main on a simulated machine, where `shell` stands in for /bin/sh.
+import unix
 import server/scenarios { CommandResult, main_host, read_file, run_command, start_command }
 
 // The filters that the tests use. All but `cat` read everything before they answer.
@@ -129,13 +130,15 @@ fn file_names() -> List<Text> {
 }
 
 test "a signal ends the run, and leaves the old output and nothing else" with scenarios {
+  (signal, exit_code) =
+    each((unix.SignalKind.hup, 129), (:int, 130), (:quit, 131), (:term, 143), (:xcpu, 152))
   with_tool(() => {
     names_before = file_names()
     process = start_command("-f 1 upper -o out")
     process.type_text("a\n")
     expect process.wait_for_exit(1m) is none
-    process.signal(:term)
-    expect process.wait_for_exit(1m) == 143
+    process.signal(signal)
+    expect process.wait_for_exit(1m) == exit_code
     expect process.stderr() == ""
     expect read_file("out") == "old"
     expect file_names() == names_before

@@ -70,14 +70,35 @@ rm seen
 (echo first; eventually test -s seen; echo second) | "$PROGRAM" -f 1 'tee seen' > out
 printf 'first\nsecond\n' | cmp out -
 
-# SIGTERM ends what the filter started too, and leaves no file behind.
+# Each signal that asks the program to stop ends what the filter started too, and leaves the old
+# table and no other file. A shell's background jobs ignore SIGINT and SIGQUIT, which `env` undoes.
+ulimit -c 0
 mkdir quiet
-TMPDIR=quiet "$PROGRAM" numbers --buffer 1K -o quiet/table \
-  -f 1 'sleep 60 & echo $! > pid; wait' &
-eventually test -s pid
-kill $!
-code=0
-wait $! || code=$?
-test "$code" = 143
-test ! -e "/proc/$(cat pid)"
-test -z "$(ls -A quiet)"
+echo old > quiet/table
+for signal in HUP INT QUIT TERM XCPU; do
+  rm -f pid
+  TMPDIR=quiet env --default-signal "$PROGRAM" numbers --buffer 1K -o quiet/table \
+    -f 1 'sleep 60 & echo $! > pid; wait' &
+  eventually test -s pid
+  kill -s "$signal" $!
+  code=0
+  wait $! || code=$?
+  test "$code" -gt 128
+  test "$(kill -l "$code")" = "$signal"
+  test ! -e "/proc/$(cat pid)"
+  test "$(ls -A quiet)" = table
+  test "$(cat quiet/table)" = old
+done
+
+# When one filter fails, another gets SIGTERM, and is killed with what it started if it carries on.
+rm pid
+stubborn='trap "" TERM; sleep 600 & trap "touch warned" TERM; echo $$ $! > pid; wait; wait'
+expect_exit 1 timeout 60 "$PROGRAM" -o quiet/table -f 1 "$stubborn" \
+  -f 2 'until test -s pid; do sleep 0.1; done; exit 5' <<END
+a,b
+END
+expect_text err 'exited with code 5'
+test -e warned
+for process in $(cat pid); do test ! -e "/proc/$process"; done
+test "$(ls -A quiet)" = table
+test "$(cat quiet/table)" = old
