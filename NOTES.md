@@ -36,8 +36,8 @@ Answers
   or if it has to be.
 - An empty answer for a record's only field is written as `""`. With `--no-quotes` it leaves an
   empty line.
-- With `--no-quotes`, an answer is refused if it has the delimiter or a line feed, or ends with a
-  carriage return.
+- With `--no-quotes`, an answer that differs from its value is refused if it has the delimiter or a
+  line feed, or ends with a carriage return.
 
 Filters
 - Every filter is started, even for an empty table. There's no time limit. Its standard error is
@@ -47,8 +47,8 @@ Filters
 - A process that outlives its filter by a second is killed, and the run fails.
 
 Publishing
-- Standard output gets nothing until all the answers are counted. A signal or an I/O error after
-  that can still cut it short.
+- Standard output gets nothing until all the answers are counted and none can be refused. A signal
+  or an I/O error after that can still cut it short.
 - SIGHUP, SIGINT, SIGQUIT, SIGTERM and SIGXCPU stop the filters and remove the unfinished output.
   Any other signal that kills the program, such as SIGKILL or SIGUSR1, can leave a hidden,
   unfinished file beside the `-o` file. So can a power cut, or running out of memory.

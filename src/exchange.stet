@@ -19,6 +19,8 @@ pub type Exchange {
   dialect: Dialect,
   is_pure: Bool,
   pub readonly tally: Tally,
+  // Whether some answer can be used only if it turns out to equal its value.
+  pub readonly has_doubtful_answer: Bool = false,
   values: Spool,
   answers: Spool,
   // The output is read twice: to check it as it arrives, and later to stitch it in.
@@ -82,13 +84,15 @@ pub fn Exchange.receive(edit self, take chunk: List<u8>) {
 // Call this when the filter has exited, since its last line may have no ending.
 pub fn Exchange.end_output(edit self) { @check_lines([], true) }
 
-// Answers are checked on arrival, so that none can be refused with half of the table printed.
+// Answers are checked on arrival, as far as they can be without their values.
 fn Exchange.check_lines(edit self, take chunk: List<u8>, has_ended: Bool) {
   while @arriving.next_from_buffer(edit chunk, has_ended) catch _ { panic("lines have no limit") } {
     line = @arriving.number
     answer = escaping.read_line(@arriving.line_with_ending())
       else fail BadAnswer { line, flaw: :bad_escape }
-    if not @dialect.can_hold(answer) { fail BadAnswer { line, flaw: :needs_quotes } }
+    if @dialect.can_hold(answer) { continue }
+    if @dialect.has_separator(answer) { fail BadAnswer { line, flaw: :needs_quotes } }
+    @has_doubtful_answer = true
   }
 }
 
@@ -100,6 +104,9 @@ pub fn Exchange.answer_to(edit self, value: [u8]) -> List<u8> {
   if position == @distinct_answers.size { @distinct_answers.push(@next_answer()) }
   @distinct_answers[position]
 }
+
+// The number of the last line of output that `answer_to` has read.
+pub fn Exchange.last_line(self) -> Int { @replayed.number }
 
 fn Exchange.next_answer(edit self) -> List<u8> {
   has_line = @replayed.next(() => @answers.next()) catch streams.LineTooLong(_) {

@@ -62,8 +62,11 @@ pub fn Dialect.value_of(self, field: [u8]) -> List<u8> {
 
 // Without quotes, a field can't hold the delimiter or anything that could end its line.
 pub fn Dialect.can_hold(self, value: [u8]) -> Bool {
-  @has_quotes or not (value.has(@delimiter) or value.has('\n') or value.ends_with("\r"))
+  @has_quotes or not (@has_separator(value) or value.ends_with("\r"))
 }
+
+// No field without quotes has one of these, though one may end with a carriage return.
+pub fn Dialect.has_separator(self, value: [u8]) -> Bool { value.has(@delimiter) or value.has('\n') }
 
 // Returns the field that says `value`. It's quoted if it has to be, or if `prefers_quotes`.
 pub fn Dialect.field_for(self, take value: List<u8>, prefers_quotes: Bool) -> List<u8> {

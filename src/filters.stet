@@ -5,7 +5,7 @@
 import children { Children }
 import exec
 import tasks
-import ./exchange { BadAnswer, Exchange }
+import ./exchange { BadAnswer, Exchange, Flaw }
 import ./fields { Dialect }
 
 // How long a filter's processes get to end by themselves before they're killed.
@@ -93,6 +93,18 @@ pub fn Pool.stop(edit self) { @processes.stop_all() }
 // Call this for each value in the order of the calls of `Pool.ask`.
 pub fn Answers.answer_to(edit self, filter: Size, value: [u8]) -> List<u8> {
   @filters[filter].exchange.answer_to(value)
+}
+
+// Whether stitching may still refuse one of the answers.
+pub fn Answers.are_doubtful(self) -> Bool {
+  @filters.any(filter => filter.exchange.has_doubtful_answer)
+}
+
+// Blames the answer that was last read from this filter. An answer that's used several times is
+// refused at the first or not at all.
+pub fn Answers.refusal(self, filter: Size, flaw: Flaw) -> FilterFailed {
+  line = @filters[filter].exchange.last_line()
+  @filters[filter].failure(:bad_answer(BadAnswer { line, flaw }))
 }
 
 fn Pool.feed(edit self, index: Size) {

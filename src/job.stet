@@ -7,7 +7,7 @@ import ./filters { Answers, Declared, Interrupted, Pool }
 import ./records { Splitter }
 import ./selection { Choice, Selection }
 import ./spool { Spool }
-import ./stitch
+import ./stitch { Unwritable }
 
 pub data Job {
   dialect: Dialect,
@@ -76,20 +76,32 @@ fn Job.rebuild(
   take answers: Answers,
   publish: fn([u8]) fails io.Error,
 ) {
-  var splitter = Splitter.new(@dialect), out = List<u8>()
+  // If an answer may yet be refused, the table is held back, so that half of it is never printed.
+  is_held = answers.are_doubtful()
+  var splitter = Splitter.new(@dialect), held = Spool.new(@memory_bytes), out = List<u8>()
   loop {
-    if not tasks.yield_now() { fail Interrupted {} }
-
+    allow_interruption()
     chunk = waiting.next()
     splitter.add(chunk, record => {
       routes = selection.routes_of(record)
       stitch.put_record(edit out, @dialect, record, routes, (filter, value) => {
         answers.answer_to(filter, value)
-      })
+      }) catch Unwritable(e) {
+        fail answers.refusal(e.filter, e.flaw)
+      }
     })
 
-    publish(out)
+    if is_held { held.add(out) } else { publish(out) }
     out.clear()
-    if chunk is none { return }
+    if chunk is none { break }
   }
+
+  while held.next() is some(piece) {
+    allow_interruption()
+    publish(piece)
+  }
+}
+
+fn allow_interruption() {
+  if not tasks.yield_now() { fail Interrupted {} }
 }

@@ -16,6 +16,7 @@ fn shell() -> u8 {
     "number" => List.filled_by(lines.size, index => concat(["{index + 1}:", lines[index]]))
     "drop" => copy lines[1..]
     "add" => lines + [copy "extra".bytes]
+    "carriage" => lines.map(line => line.replace("!", `\r`))
     "backslash" => lines.map(_ => copy "\\\n".bytes)
     else => panic("there's no such filter")
   }
@@ -102,6 +103,30 @@ test "the delimiter and the quotes can be chosen" with scenarios {
     )
     for option in ["-d ab", "-d ''", "-d '\"'", "-d é", "--buffer lots"] {
       expect run_command("people -f 1 cat {option}").exit_code == 2
+    }
+  })
+}
+
+test "without quotes, a value that ends with a carriage return can be given back" with scenarios {
+  with_tool(
+    () => for table in ["a,b\r,c\n", "a,b\r\r\n", "a,b\r", "a,\r,\na,\r,\na,b\n"] {
+      for options in ["-f 2 cat", "-p 2 cat --buffer 1"] {
+        expect run_command("--no-quotes {options}", table) == printed(table)
+      }
+    }
+  )
+}
+
+test "without quotes, a new answer can't end with a carriage return, however late it comes"
+    with scenarios {
+  with_tool(() => {
+    table = "a,b\r,{"c".repeat(1000)}\n".repeat(300) + "a,b!\n"
+    for (option, line) in [("-f", 301), ("-p", 2)] {
+      expect run_command("--no-quotes --buffer 1K -f 1 cat {option} 2 carriage", table) == refused(
+        1,
+        "filter 'carriage' gave an answer, on its line {line}, that has the delimiter or a line "
+          + "break, which needs quotes",
+      )
     }
   })
 }

@@ -1,9 +1,13 @@
 // Rebuilds a record with its answers in place of the chosen fields.
+import ./exchange { Flaw }
 import ./fields { Dialect }
 import ./records { Record, Span }
 import ./selection { Route }
 
 pub data Change { span: Span, field: List<u8> }
+
+// An answer that can't be written in its field.
+pub data Unwritable { filter: Size, flaw: Flaw }
 
 // Appends the rebuilt record. `answer_to` gets a filter's index and the value that it was asked.
 pub fn put_record<E>(
@@ -35,6 +39,9 @@ fn changes_for<E>(
     value = dialect.value_of(original)
     answer = answer_to(route.filter, value)
     if answer == value { continue }  // It keeps its spelling.
+    if not dialect.can_hold(answer) {
+      fail Unwritable { filter: route.filter, flaw: :needs_quotes }
+    }
 
     // With no quotes, a record's only field could turn into an empty line, which isn't a record.
     would_vanish = record.fields.size == 1 and answer.is_empty()
