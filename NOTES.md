@@ -34,6 +34,8 @@ Answers
 - An answer may end with LF or CR LF, and the last needs neither.
 - An answer that equals its value keeps the field's spelling. Any other is quoted if the field was,
   or if it has to be.
+- An answer that would begin the table with a byte-order mark is quoted. With `--no-quotes` it's
+  refused.
 - An empty answer for a record's only field is written as `""`. With `--no-quotes` it leaves an
   empty line.
 - With `--no-quotes`, an answer that differs from its value is refused if it has the delimiter or a

@@ -10,6 +10,7 @@ import ./tally { Tally }
 pub table Flaw | message: Str {
   bad_escape   | `has a backslash that isn't part of \\, \n, \r, \t or \0`
   needs_quotes | "has the delimiter or a line break, which needs quotes"
+  like_a_mark  | "would begin the table with a byte-order mark, which needs quotes"
 }
 
 // `line` is a line of the filter's output, counting from 1.

@@ -77,6 +77,7 @@ fn Job.rebuild(
   publish: fn([u8]) fails io.Error,
 ) {
   // If an answer may yet be refused, the table is held back, so that half of it is never printed.
+  // One that's like a byte-order mark needs no such care, since it's refused in the first record.
   is_held = answers.are_doubtful()
   var splitter = Splitter.new(@dialect), held = Spool.new(@memory_bytes), out = List<u8>()
   loop {

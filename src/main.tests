@@ -16,6 +16,7 @@ fn shell() -> u8 {
     "number" => List.filled_by(lines.size, index => concat(["{index + 1}:", lines[index]]))
     "drop" => copy lines[1..]
     "add" => lines + [copy "extra".bytes]
+    "mark" => lines.map(line => concat(["\u{feff}", line]))
     "carriage" => lines.map(line => line.replace("!", `\r`))
     "backslash" => lines.map(_ => copy "\\\n".bytes)
     else => panic("there's no such filter")
@@ -127,6 +128,26 @@ test "without quotes, a new answer can't end with a carriage return, however lat
         "filter 'carriage' gave an answer, on its line {line}, that has the delimiter or a line "
           + "break, which needs quotes",
       )
+    }
+  })
+}
+
+test "an answer is never mistaken for the table's byte-order mark" with scenarios {
+  mark = "\u{feff}"
+  with_tool(() => {
+    expect run_command("-f 1,2 mark", "a,b\nc,d\n")
+      == printed("\"{mark}a\",{mark}b\n{mark}c,{mark}d\n")
+    expect run_command("--no-quotes -f 1 mark", "a\nb\n") == refused(
+      1,
+      "filter 'mark' gave an answer, on its line 1, that would begin the table with a byte-order "
+        + "mark, which needs quotes",
+    )
+
+    // After a real mark or an empty line, it's data.
+    for start in [mark, "\n"] {
+      for option in ["", "--no-quotes"] {
+        expect run_command("{option} -f 1 mark", "{start}a\n") == printed("{start}{mark}a\n")
+      }
     }
   })
 }

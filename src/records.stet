@@ -1,7 +1,7 @@
 // Cuts a table into records, as it arrives in chunks that can end anywhere.
 import ./fields { Dialect }
 
-const byte_order_mark: [u8] = [0xef, 0xbb, 0xbf]
+pub const byte_order_mark: [u8] = [0xef, 0xbb, 0xbf]
 
 // An unfinished record is scanned again with each chunk, until it's this long. After that it has to
 // double in size first, so that a huge record doesn't take quadratic time.

@@ -1,7 +1,7 @@
 // Rebuilds a record with its answers in place of the chosen fields.
 import ./exchange { Flaw }
 import ./fields { Dialect }
-import ./records { Record, Span }
+import ./records { Record, Span, byte_order_mark }
 import ./selection { Route }
 
 pub data Change { span: Span, field: List<u8> }
@@ -43,10 +43,17 @@ fn changes_for<E>(
       fail Unwritable { filter: route.filter, flaw: :needs_quotes }
     }
 
+    // At the very start of the table, these bytes wouldn't be read as part of a bare field.
+    span = record.fields[route.field]
+    is_like_a_mark = record.line == 1 and span.from == 0 and answer.starts_with(byte_order_mark)
+    if is_like_a_mark and not dialect.has_quotes {
+      fail Unwritable { filter: route.filter, flaw: :like_a_mark }
+    }
+
     // With no quotes, a record's only field could turn into an empty line, which isn't a record.
     would_vanish = record.fields.size == 1 and answer.is_empty()
-    field = dialect.field_for(answer, dialect.is_quoted(original) or would_vanish)
-    changes.push(Change { span: record.fields[route.field], field })
+    field = dialect.field_for(answer, dialect.is_quoted(original) or is_like_a_mark or would_vanish)
+    changes.push(Change { span, field })
   }
 
   changes
