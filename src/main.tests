@@ -12,6 +12,7 @@ fn shell() -> u8 {
 
   lines = io.read_stdin().split_inclusive('\n').map(line => copy line)
   answers = match "{command}" {
+    name if Reply.from_name(name) is some(reply) => lines.map(_ => concat([reply.line, "\n"]))
     "upper" | "upper-and-fail" => lines.map(line => line.upper_ascii())
     "number" => List.filled_by(lines.size, index => concat(["{index + 1}:", lines[index]]))
     "drop" => copy lines[1..]
@@ -200,13 +201,34 @@ test "whatever fails, the output file is the old one or the whole new table" wit
 }
 
 // A model of the whole program. It builds the input and the output from cells, and parses nothing.
-table Cell | spelling: Str   | sent: Str   | numbered: Str {
-  empty    | ""              | ""          | "#:"
-  word     | "a"             | "a"         | "#:a"
-  quoted   | "\"a\""         | "a"         | "\"#:a\""
-  inches   | "5\""           | "5\""       | "\"#:5\"\"\""
-  awkward  | "\",\"\"\r\n\"" | ",\"\\r\\n" | "\"#:,\"\"\r\n\""
-  slash    | "\\n\t"         | "\\\\n\\t"  | "#:\\n\t"
+// In a cell, | stands for the delimiter, and ~ for one that isn't in use.
+table Cell | spelling: Str   | value: Str  | unquoted: Str {
+  empty    | ""              | ""          | ""
+  word     | "a"             | "a"         | "a"
+  quoted   | "\"a\""         | "a"         | "\"a\""
+  hollow   | "\"\""          | ""          | "\"\""
+  inches   | "5\""           | "5\""       | "5\""
+  awkward  | "\"|\"\"\r\n\"" | "|\"\r\n"   | "\"open"
+  slash    | "\\n\0~"        | "\\n\0~"    | "\\n\0~"
+  carriage | "a\r"           | "a\r"       | "a\r"
+  marked   | "\u{feff}a"     | "\u{feff}a" | "\u{feff}a"
+}
+
+// A filter with one of these names gives the same answer to everything.
+table Reply  | line: Str   | value: Str {
+  nothing    | ""          | ""
+  letter     | "a"         | "a"
+  quote      | "\"a"       | "\"a"
+  comma      | "a,b"       | "a,b"
+  line_feed  | `a\nb`      | "a\nb"
+  return_key | `a\r`       | "a\r"
+  marker     | "\u{feff}a" | "\u{feff}a"
+}
+
+table Separator | option: Str | text: Str | unused: Str {
+  comma         | ""          | ","       | "\t"
+  semicolon     | "-d ';'"    | ";"       | ","
+  tab           | "-d tab"    | "\t"      | ","
 }
 
 table Ending | text: Str {
@@ -216,59 +238,186 @@ table Ending | text: Str {
 }
 
 // What happens to a column. The columns of one kind share a filter.
-type Treatment = keep | echo | number | number_once
+type Treatment = echo | number | number_once | reply | keep
 
-type Row { cells: [Cell; 3], ending: Ending }
+type Treatments = List<Treatment> where 1 <= it.size <= 3
+type Width = Int where 1 <= it <= 4
+type Row { cells: [Cell; 4], width: Width, ending: Ending }
 
-fn arguments_for(treatments: [Treatment]) -> Text {
-  var arguments = ""
+type Trial {
+  separator: Separator,
+  has_quotes: Bool,
+  has_mark: Bool,
+  first_line_is_empty: Bool,
+  has_header: Bool,
+  rows: List<Row>,
+  short_row: u8,  // Any other row is widened to have the chosen columns.
+  has_last_ending: Bool,
+  treatments: Treatments,
+  reply: Reply,
+}
+
+// A field as it's written, and what it says.
+data Written { spelling: Text, value: Text }
+data Line { fields: List<Written>, ending: Text }
+
+type Refusal = short_record | unwritable
+
+fn Trial.arguments(self) -> Text {
+  var arguments = "{@separator.option}"
+  if not @has_quotes { arguments.add(" --no-quotes") }
+  if @has_header { arguments.add(" -H") }
   for (treatment, option, command) in [
     (Treatment.echo, "-f", "cat"),
     (:number, "-f", "number"),
     (:number_once, "-p", "number"),
+    (Treatment.reply, "-f", @reply.name),
   ] {
-    columns = [2, 0, 1].filter(at => treatments[at] == treatment).map(at => "{at + 1}")
+    columns = [2, 0, 1]
+      .filter(at => @treatments.get(at) == treatment)
+      .map(at => if @has_header { "{["x", "2", "z"][at]}" } else { "{at + 1}" })
     if columns.size > 0 { arguments.add(" {option} {columns.join(",")} {command}") }
   }
 
   arguments
 }
 
-fn expected_table(rows: [Row], treatments: [Treatment]) -> Text {
-  var text = "", count = 0, sent_once = List<Text>()
-  for row in rows {
-    for at, cell in row.cells {
-      text.add(match treatments[at] {
-        :keep | :echo => "{cell.spelling}"
+fn Trial.needed_width(self) -> Int {
+  (@treatments.find_last_where(treatment => treatment != :keep) else -1) + 1
+}
+
+fn Trial.filled(self, text: Str) -> Text {
+  text.replace("|", @separator.text).replace("~", @separator.unused)
+}
+
+fn Trial.lines(self) -> List<Line> {
+  var lines = List<Line>()
+  for index, row in @rows {
+    width = if index == @short_row { row.width } else { max(row.width, @needed_width()) }
+    var fields = row.cells[..width].map(cell => Written {
+      spelling: @filled(if @has_quotes { cell.spelling } else { cell.unquoted }),
+      value: @filled(if @has_quotes { cell.value } else { cell.unquoted }),
+    })
+
+    // A field's last carriage return isn't data before a lone line feed, and an empty line isn't a
+    // record.
+    var ending = "{if row.cells[width - 1] == :carriage { "\r\n" } else { row.ending.text }}"
+    if index == @rows.size - 1 and not @has_last_ending { ending = "" }
+    if width == 1 and row.cells[0] == :empty { fields.clear() }
+    lines.push(Line { fields, ending })
+  }
+
+  lines
+}
+
+// All that comes before the first row.
+fn Trial.preamble(self) -> Text {
+  var text = "{if @first_line_is_empty { "\n" } else { "" }}"
+  if @has_header {
+    text.add(@filled(if @has_quotes { "\"x\"|y|z\n" } else { "x|y|z\r\n" }))
+  }
+
+  needs_mark = text == "" and @rows.first() is some(row) and row.cells[0] == :marked
+  if @has_mark or needs_mark { "\u{feff}{text}" } else { text }
+}
+
+fn Trial.input(self) -> Text {
+  lines = @lines().map(line => line.fields.map(f => f.spelling).join(@separator.text) + line.ending)
+  @preamble() + lines.join("")
+}
+
+fn Trial.output(self) -> Text {
+  lines = @lines()
+  if lines.any(line => 0 < line.fields.size < @needed_width()) { fail Refusal.short_record }
+
+  var text = @preamble(), count = 0, sent_once = List<Text>()
+  for line in lines {
+    for at, field in line.fields {
+      if at > 0 { text.add(@separator.text) }
+      answer: Text = match @treatments.get(at) else :keep {
+        :keep | :echo => field.value
+        :reply => @reply.value
         :number => {
           count += 1
-          cell.numbered.replace("#", "{count}")
+          "{count}:{field.value}"
         }
         :number_once => {
-          if not sent_once.has(cell.sent) { sent_once.push(cell.sent) }
-          cell.numbered.replace("#", "{(sent_once.find(cell.sent) else panic("it's there")) + 1}")
+          sent_once.push_unique(field.value)
+          "{(sent_once.find(field.value) else panic("it's there")) + 1}:{field.value}"
         }
-      })
+      }
 
-      text.add(if at < 2 { "," } else { row.ending.text })
+      text.add(@spelling_for(answer, field, is_first: text == "", is_alone: line.fields.size == 1))
     }
+
+    text.add(line.ending)
   }
 
   text
 }
 
-test "the whole program matches a simple model" (
-  rows: List<Row>,
-  treatments: [Treatment; 3],
-  buffer: u8,
-) with scenarios {
-  if treatments.all(treatment => treatment == :keep) { return }
+// The rules under "Answers" in NOTES.md.
+fn Trial.spelling_for(self, answer: Str, field: Written, is_first: Bool, is_alone: Bool) -> Text {
+  if answer == field.value { return field.spelling }
 
-  input = expected_table(rows, [:keep, :keep, :keep])
-  with_tool(() => {
-    expect run_command("--buffer {buffer}{arguments_for(treatments)}", input)
-      == printed(expected_table(rows, treatments))
-  })
+  would_be_misread = answer.contains(@separator.text)
+    or answer.contains("\n")
+    or answer.ends_with("\r")
+    or (is_first and answer.starts_with("\u{feff}"))
+  if not @has_quotes {
+    if would_be_misread { fail Refusal.unwritable }
+    return answer
+  }
+
+  is_quoted = would_be_misread
+    or answer.contains("\"")
+    or answer.contains("\r")
+    or field.spelling.starts_with("\"")
+    or (is_alone and answer == "")
+  if is_quoted { "\"{answer.replace("\"", "\"\"")}\"" } else { answer }
+}
+
+fn Trial.check(self, buffer: u8) {
+  if @needed_width() == 0 { return }
+
+  outcome = run_command("--buffer {buffer} {@arguments()}", @input())
+  expected = @output() catch refusal {
+    expect outcome.exit_code == if refusal == :short_record { 2 } else { 1 }
+    expect outcome.stdout == ""
+    return
+  }
+
+  expect outcome == printed(expected)
+}
+
+test "the whole program matches a simple model" (trial: Trial, buffer: u8) with scenarios {
+  with_tool(() => trial.check(buffer))
+}
+
+// Generated tables seldom have one field, where both ends of the table and of the line meet.
+test "the whole program matches the model for any answer in a table's only field" with scenarios {
+  (has_quotes, has_mark, has_last_ending) =
+    (each(false, true), each(false, true), each(false, true))
+  with_tool(
+    () => for cell in Cell.all {
+      for reply in Reply.all {
+        trial = Trial {
+          separator: :comma,
+          has_quotes,
+          has_mark,
+          first_line_is_empty: false,
+          has_header: false,
+          rows: [Row { cells: [cell; 4], width: 1, ending: :unix }],
+          short_row: 0,
+          has_last_ending,
+          treatments: [:reply],
+          reply,
+        }
+
+        trial.check(100)
+      }
+    }
+  )
 }
 
 test "slow and failing filters and disks give the right table or none" with scenarios {
