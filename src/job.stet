@@ -50,12 +50,13 @@ fn Job.ask_filters(
       :not_yet => continue
     }
 
-    splitter.add(
-      chunk,
-      record => for route in selection.routes_of(record) {
+    splitter.add(chunk)
+    while splitter.next() {
+      record = splitter.record()
+      for route in selection.routes_of(record) {
         pool.ask(route.filter, @dialect.value_of(record.field(route.field)))
-      },
-    )
+      }
+    }
 
     waiting.add(chunk else break)
   }
@@ -83,14 +84,16 @@ fn Job.rebuild(
   loop {
     allow_interruption()
     chunk = waiting.next()
-    splitter.add(chunk, record => {
+    splitter.add(chunk)
+    while splitter.next() {
+      record = splitter.record()
       routes = selection.routes_of(record)
       stitch.put_record(edit out, @dialect, record, routes, (filter, value) => {
         answers.answer_to(filter, value)
       }) catch Unwritable(e) {
         fail answers.refusal(e.filter, e.flaw)
       }
-    })
+    }
 
     if is_held { held.add(out) } else { publish(out) }
     out.clear()

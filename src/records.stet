@@ -22,34 +22,83 @@ pub table Damage   | message: Str {
 
 pub data Malformed { line: Int, damage: Damage }
 
-pub type Splitter { dialect: Dialect, pending: List<u8> = [], scan_at_size: Int = 0, line: Int = 1 }
+// The current record, if there is one, is in `pending` between `from` and `to`.
+pub type Splitter {
+  dialect: Dialect,
+  pending: List<u8> = [],
+  from: Size = 0,
+  to: Size = 0,
+  spans: List<Span> = [],
+  line: Int = 1,
+  scan_at_size: Int = 0,
+  pub readonly has_ended: Bool = false,
+  // All of the chunks so far, and all of the records that were found in them.
+  pub readonly received: ProofOnly<List<u8>> = proof_only([]),
+  pub readonly found: ProofOnly<List<u8>> = proof_only([]),
+} where from <= to <= pending.size
+  claim @received == @found + @pending[@to..]
 
-pub fn Splitter.new(dialect: Dialect) -> Splitter { Splitter { dialect } }
+pub fn Splitter.new(dialect: Dialect) -> Splitter {
+  claim result.received.is_empty() and result.found.is_empty()
 
-// Passes `handle` each record that's now complete. A `chunk` of none marks the end of the table.
-pub fn Splitter.add<E>(edit self, chunk: [u8]?, handle: fn(Record) fails E) {
-  is_final = chunk is none
-  if chunk is some(bytes) {
-    @pending.extend(bytes)
-    if @pending.size < @scan_at_size { return }
+  Splitter { dialect }
+}
+
+// A `chunk` of none marks the end of the table.
+pub fn Splitter.add(edit self, chunk: [u8]?) {
+  require not @has_ended
+
+  claim @received == old @received + (chunk else []) and @found == old @found
+  claim @has_ended == (chunk is none)
+
+  @leave_record()
+  done = @to
+  @from = 0
+  @to = 0
+  @pending.remove_range(0, done)
+  if chunk is some(bytes) { @pending.extend(bytes) } else { @has_ended = true }
+  @received = proof_only(@received + (chunk else []))
+}
+
+// Moves on to the next record, and returns whether all of it has arrived.
+pub fn Splitter.next(edit self) -> Bool {
+  // The records add up to the table: no byte is lost, repeated or left over at the end.
+  claim if succeeds and result { @has_record() and @found == old @found + @record().bytes }
+  claim if succeeds and not result { @found == old @found }
+  claim if succeeds and not result and @has_ended { @found == @received }
+  claim @received == old @received and @has_ended == old @has_ended
+
+  @leave_record()
+  rest = @pending[@to..]
+  if rest.is_empty() or (rest.size < @scan_at_size and not @has_ended) { return false }
+
+  start = if @line == 1 and rest.starts_with(byte_order_mark) { byte_order_mark.size } else { 0 }
+  scanned = scan(@dialect, rest, start, @has_ended, edit @spans) catch damage {
+    fail Malformed { line: @line, damage }
   }
 
-  var at = 0, spans = List<Span>()
-  while at < @pending.size {
-    rest = @pending[at..]
-    start = if @line == 1 and rest.starts_with(byte_order_mark) { byte_order_mark.size } else { 0 }
-    found = scan(@dialect, rest, start, is_final, edit spans) catch damage {
-      fail Malformed { line: @line, damage }
-    }
-
-    size = found else break
-    handle(Record { bytes: rest[..size], fields: spans, line: @line })
-    @line += rest[..size].count(byte => byte == '\n')
-    at += size
+  size = scanned else {
+    @scan_at_size = if rest.size < short_record_bytes { 0 } else { 2 * rest.size }
+    return false
   }
 
-  @pending.remove_range(0, at)
-  @scan_at_size = if @pending.size < short_record_bytes { 0 } else { 2 * @pending.size }
+  @scan_at_size = 0
+  @found = proof_only(@found + rest[..size])
+  @to += size
+  true
+}
+
+pub fn Splitter.has_record(self) -> Bool { @from < @to }
+
+pub fn Splitter.record(self) -> Record {
+  require @has_record()
+
+  Record { bytes: @pending[@from..@to], fields: @spans, line: @line }
+}
+
+fn Splitter.leave_record(edit self) {
+  @line += @pending[@from..@to].count(byte => byte == '\n')
+  @from = @to
 }
 
 // Finds the fields of the record that `text` begins with, of which the first is at `start`. Returns
@@ -62,6 +111,8 @@ fn scan(
   edit spans: List<Span>,
 ) -> Size? {
   require start <= text.size
+
+  claim if succeeds and is_final { result is not none }
 
   spans.clear()
   if line_ending_size(text[start..], is_final) is some(size) { return start + size }

@@ -2,8 +2,13 @@ data Found { bytes: List<u8>, fields: List<Text>, line: Int }
 
 fn split(input: [u8], chunk_size: Int) -> List<Found> {
   var splitter = Splitter.new(Dialect {}), found = List<Found>()
-  for chunk in input.chunks(chunk_size) { splitter.add(chunk, record => found.push(keep(record))) }
-  splitter.add(none, record => found.push(keep(record)))
+  for chunk in input.chunks(chunk_size) {
+    splitter.add(chunk)
+    while splitter.next() { found.push(keep(splitter.record())) }
+  }
+
+  splitter.add(none)
+  while splitter.next() { found.push(keep(splitter.record())) }
   found
 }
 

@@ -5,9 +5,11 @@ fn routes_in(input: Str, columns: [Str], has_header: Bool = false) -> List<Text>
   choices = List.filled_by(columns.size, filter => Choice { column: columns[filter].bytes, filter })
   var selection = Selection.new(Dialect {}, choices, has_header)
   var splitter = Splitter.new(Dialect {}), shown = List<Text>()
-  splitter.add(input.bytes, record => {
+  splitter.add(input.bytes)
+  while splitter.next() {
+    record = splitter.record()
     shown.push(selection.routes_of(record).map(route => "{route.field}>{route.filter}").join(" "))
-  })
+  }
 
   shown
 }

@@ -4,9 +4,11 @@ import ./records { Splitter }
 fn rebuilt(line: Str, chosen: [Size], answer: Str) -> Text {
   routes = chosen.map(field => Route { field, filter: 0 })
   var splitter = Splitter.new(Dialect {}), out = List<u8>()
-  splitter.add(line.bytes, record => {
+  splitter.add(line.bytes)
+  while splitter.next() {
+    record = splitter.record()
     put_record(edit out, Dialect {}, record, routes, (_, _) => answer.bytes)
-  })
+  }
 
   out.utf8_lossy()
 }
