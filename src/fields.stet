@@ -1,6 +1,8 @@
 // How one field is spelled in a table: where it ends, what its value is, and how to write a value.
 
-pub type Delimiter = u8 where it != '\n' and it != '\r' and it != '"'
+pub const byte_order_mark: [u8] = [0xef, 0xbb, 0xbf]
+
+pub type Delimiter = u8 where it < 0x80 and it != '\n' and it != '\r' and it != '"'
 pub data Dialect { delimiter: Delimiter = ',', has_quotes: Bool = true }
 
 // A quote is special only at the start of a field, so `5" nail` is a plain field.
@@ -10,6 +12,14 @@ pub fn Dialect.is_quoted(self, text: [u8]) -> Bool {
 
 // Returns the size of the field that `text` begins with, or none if its quote isn't closed.
 pub fn Dialect.field_size(self, text: [u8]) -> Size? {
+  claim if result is some(size) {
+    size <= text.size
+      and @is_field(text[..size])
+      and not (size > 0 and text[size - 1] == '\r' and text.get(size) == '\n')
+  } by {
+    if @opens_quote(text) and result is some(size) { quotes_close_alike(text, text[..size], 1) }
+  }
+
   if @is_quoted(text) { quoted_size(text) } else { @plain_size(text) }
 }
 
@@ -116,6 +126,44 @@ pub proof fn an_answer_stays_in_its_field(
   }
 }
 
+// Whether these bytes spell exactly one field.
+pub spec fn Dialect.is_field(self, field: [u8]) -> Bool {
+  if @opens_quote(field) { return closing_end(field, 1) == field.size }
+  every byte in field { byte != @delimiter and byte != '\n' }
+}
+
+// Where the field that `text` begins with ends, or 0 if its quote isn't closed.
+pub spec fn Dialect.field_end(self, text: [u8]) -> Int {
+  claim 0 <= result <= text.size
+
+  if @opens_quote(text) { closing_end(text, 1) } else { @plain_end(text, 0) }
+}
+
+// A field ends where it should, unless its last byte and the next make a line ending.
+pub proof fn a_field_is_found(dialect: Dialect, field: [u8], after: [u8]) {
+  require dialect.is_field(field) and dialect.is_field_end(after, 0)
+  require not (field.last() == '\r' and after.first() == '\n')
+
+  claim dialect.field_end(field + after) == field.size
+
+  if dialect.opens_quote(field) {
+    quotes_close_alike(field, field + after, 1)
+  } else {
+    plain_ends_at(dialect, field + after, 0, field.size)
+  }
+}
+
+spec fn Dialect.opens_quote(self, text: [u8]) -> Bool { @has_quotes and text.first() == '"' }
+
+spec fn Dialect.plain_end(self, text: [u8], at: Int) -> Int {
+  decreases text.size - at
+
+  claim 0 <= result <= text.size
+
+  if at < 0 or at > text.size { return 0 }
+  if @is_field_end(text, at) { at } else { @plain_end(text, at + 1) }
+}
+
 spec fn Dialect.is_field_end(self, text: [u8], at: Int) -> Bool {
   at == text.size
     or text.get(at) == @delimiter
@@ -139,6 +187,8 @@ spec fn undoubled(field: [u8], at: Int) -> [u8] {
 // Where the quote that's open at `at` ends, or 0 if it doesn't.
 spec fn closing_end(text: [u8], at: Int) -> Int {
   decreases text.size - at
+
+  claim result == 0 or (0 <= at < result <= text.size and text[result - 1] == '"')
 
   if at < 0 or at >= text.size { return 0 }
   if text[at] != '"' { return closing_end(text, at + 1) }
@@ -165,4 +215,32 @@ proof fn quotes_close(value: [u8], text: [u8], at: Int) {
   if value.size > 0 {
     quotes_close(value[1..], text, at + if value[0] == '"' { 2 } else { 1 })
   }
+}
+
+proof fn quotes_close_alike(text: [u8], other: [u8], at: Int) {
+  spec end = closing_end(text, at)
+
+  require 0 < end <= other.size and other.get(end) != '"'
+  require every i in 0..end { other[i] == text[i] }
+
+  decreases text.size - at
+
+  claim closing_end(other, at) == end
+
+  if text[at] != '"' {
+    quotes_close_alike(text, other, at + 1)
+  } else if text.get(at + 1) == '"' {
+    quotes_close_alike(text, other, at + 2)
+  }
+}
+
+proof fn plain_ends_at(dialect: Dialect, text: [u8], at: Int, end: Int) {
+  require 0 <= at <= end <= text.size and dialect.is_field_end(text, end)
+  require every i in at..end { not dialect.is_field_end(text, i) }
+
+  decreases end - at
+
+  claim dialect.plain_end(text, at) == end
+
+  if at < end { plain_ends_at(dialect, text, at + 1, end) }
 }

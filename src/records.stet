@@ -1,7 +1,6 @@
 // Cuts a table into records, as it arrives in chunks that can end anywhere.
-import ./fields { Dialect }
-
-pub const byte_order_mark: [u8] = [0xef, 0xbb, 0xbf]
+import ./fields { Dialect, byte_order_mark }
+import ./grammar { Row }
 
 // An unfinished record is scanned again with each chunk, until it's this long. After that it has to
 // double in size first, so that a huge record doesn't take quadratic time.
@@ -11,7 +10,15 @@ pub data Span { from: Size, to: Size } where from <= to
 
 // `bytes` includes the line ending, so a table's records add up to the whole table. An empty line
 // has no fields. `line` is the number of the line that the record begins on.
-pub data Record { bytes: [u8], fields: [Span], line: Int }
+pub type Record {
+  pub readonly dialect: Dialect,
+  pub readonly bytes: [u8],
+  pub readonly fields: [Span],
+  pub readonly line: Int,
+}
+  claim is_record(@dialect, @bytes, @fields, @line == 1)
+
+pub spec fn Record.row(self) -> Row { row_of(@bytes, @fields, @line == 1) }
 
 pub fn Record.field(self, index: Size) -> [u8] { @bytes[@fields[index].from..@fields[index].to] }
 
@@ -24,7 +31,7 @@ pub data Malformed { line: Int, damage: Damage }
 
 // The current record, if there is one, is in `pending` between `from` and `to`.
 pub type Splitter {
-  dialect: Dialect,
+  pub readonly dialect: Dialect,
   pending: List<u8> = [],
   from: Size = 0,
   to: Size = 0,
@@ -37,6 +44,16 @@ pub type Splitter {
   pub readonly found: ProofOnly<List<u8>> = proof_only([]),
 } where from <= to <= pending.size
   claim @received == @found + @pending[@to..]
+  claim if @from < @to {
+    is_record(@dialect, @pending[@from..@to], @spans, @line == 1)
+  }
+
+  // Only the table's first record is on line 1, since only its last can lack a line feed.
+  claim @line >= 1 and @found.size >= @to - @from
+  claim if @from < @to {
+    @pending[@to - 1] == '\n' or (@has_ended and @to == @pending.size)
+  }
+  claim (@line == 1) == (@found.size == @to - @from) or (@has_ended and @from == @pending.size)
 
 pub fn Splitter.new(dialect: Dialect) -> Splitter {
   claim result.received.is_empty() and result.found.is_empty()
@@ -66,7 +83,18 @@ pub fn Splitter.next(edit self) -> Bool {
   claim if succeeds and result { @has_record() and @found == old @found + @record().bytes }
   claim if succeeds and not result { @found == old @found }
   claim if succeeds and not result and @has_ended { @found == @received }
-  claim @received == old @received and @has_ended == old @has_ended
+  claim @received == old @received and @has_ended == old @has_ended and @dialect == old @dialect
+
+  // Wherever the chunks ended, and whatever is still to come, this record is the one that the plain
+  // reader finds at the same place in the whole table.
+  claim every to_come: List<u8> {
+    if succeeds and result and (to_come.is_empty() or not @has_ended) {
+      unread = @received[(old @found).size..] + to_come
+      @record().row() == grammar.first_row(@dialect, unread, (old @found).is_empty())
+    }
+  } by {
+    a_record_is_read_as_its_row(@record(), @pending[@to..] + to_come)
+  }
 
   @leave_record()
   rest = @pending[@to..]
@@ -93,7 +121,7 @@ pub fn Splitter.has_record(self) -> Bool { @from < @to }
 pub fn Splitter.record(self) -> Record {
   require @has_record()
 
-  Record { bytes: @pending[@from..@to], fields: @spans, line: @line }
+  Record { dialect: @dialect, bytes: @pending[@from..@to], fields: @spans, line: @line }
 }
 
 fn Splitter.leave_record(edit self) {
@@ -113,12 +141,22 @@ fn scan(
   require start <= text.size
 
   claim if succeeds and is_final { result is not none }
+  claim if succeeds and result is some(size) {
+    start <= size <= text.size
+      and ((size > start and text[size - 1] == '\n') or (is_final and size == text.size))
+      and are_fields(dialect, text[..size], start, spans)
+      and is_ended(text[..size], start, spans)
+  }
 
   spans.clear()
   if line_ending_size(text[start..], is_final) is some(size) { return start + size }
 
   var from = start
   loop {
+    invariant start <= from <= text.size and are_fields(dialect, text, start, spans)
+    invariant from == start_of(start, spans, spans.size)
+    invariant spans.is_empty() or text[from - 1] == dialect.delimiter
+
     size = dialect.field_size(text[from..]) else {
       if is_final { fail Damage.unclosed_quote }
       return none
@@ -144,4 +182,81 @@ fn line_ending_size(text: [u8], is_final: Bool) -> Size? {
     [] if is_final => 0
     else => none
   }
+}
+
+// Each span is a whole field, and there's one delimiter and nothing else between each and the next.
+pub spec fn are_fields(dialect: Dialect, bytes: [u8], start: Int, spans: [Span]) -> Bool {
+  every i in 0..spans.size {
+    spans[i].from == start_of(start, spans, i)
+      and spans[i].to <= bytes.size
+      and dialect.is_field(bytes[spans[i].from..spans[i].to])
+      and (i == 0 or bytes[spans[i].from - 1] == dialect.delimiter)
+  }
+}
+
+pub spec fn start_of(start: Int, spans: [Span], index: Int) -> Int {
+  if spans.get(index - 1) is some(before) { before.to + 1 } else { start }
+}
+
+spec fn end_of(start: Int, spans: [Span]) -> Int {
+  if spans.last() is some(last) { last.to } else { start }
+}
+
+// All that follows the fields is the whole line ending, if there's one. An empty line has no
+// fields.
+spec fn is_ended(bytes: [u8], start: Int, spans: [Span]) -> Bool {
+  end = end_of(start, spans)
+  (spans.is_empty() or end > start)
+    and (end == bytes.size
+      or (end + 1 == bytes.size
+        and bytes.get(end) == '\n'
+        and (end == start or bytes.get(end - 1) != '\r'))
+      or (end + 2 == bytes.size and bytes.get(end) == '\r' and bytes.get(end + 1) == '\n'))
+}
+
+spec fn mark_size(bytes: [u8], is_first: Bool) -> Int {
+  if is_first and grammar.begins_with_mark(bytes) { 3 } else { 0 }
+}
+
+spec fn is_record(dialect: Dialect, bytes: [u8], spans: [Span], is_first: Bool) -> Bool {
+  start = mark_size(bytes, is_first)
+  are_fields(dialect, bytes, start, spans) and is_ended(bytes, start, spans)
+}
+
+spec fn row_of(bytes: [u8], spans: [Span], is_first: Bool) -> Row {
+  start = mark_size(bytes, is_first)
+  Row {
+    mark: bytes[..start],
+    fields: spans.map(span => bytes.slice(span.from, span.to) else []),
+    ending: bytes.slice(end_of(start, spans), bytes.size) else [],
+  }
+}
+
+// A record's mark, fields, delimiters and line ending make up all of its bytes.
+pub proof fn a_record_is_its_row(record: Record) {
+  claim record.row().is_valid(record.dialect, record.line == 1)
+  claim record.row().bytes(record.dialect) == record.bytes
+
+  if record.fields.size > 0 { fields_join_up(record, 0) }
+}
+
+proof fn fields_join_up(record: Record, index: Int) {
+  require 0 <= index < record.fields.size
+
+  decreases record.fields.size - index
+
+  spec row = record.row()
+  claim grammar.joined(record.dialect, row.fields[index..]) + row.ending
+    == record.bytes[record.fields[index].from..]
+
+  if index + 1 < record.fields.size { fields_join_up(record, index + 1) }
+}
+
+proof fn a_record_is_read_as_its_row(record: Record, rest: [u8]) {
+  require rest.is_empty() or record.bytes.last() == '\n'
+
+  claim grammar.first_row(record.dialect, record.bytes + rest, record.line == 1) == record.row()
+
+  a_record_is_its_row(record)
+  grammar.a_row_reads_back(record.dialect, record.row(), record.line == 1, rest)
 }

@@ -1,7 +1,7 @@
 // Rebuilds a record with its answers in place of the chosen fields.
 import ./exchange { Flaw }
-import ./fields { Dialect }
-import ./records { Record, Span, byte_order_mark }
+import ./fields { Dialect, byte_order_mark }
+import ./records { Record, Span }
 import ./selection { Route }
 
 pub data Change { span: Span, field: List<u8> }
