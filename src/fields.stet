@@ -56,7 +56,7 @@ fn quoted_size(text: [u8]) -> Size? {
 
 // Returns what a whole field says, without its quotes.
 pub fn Dialect.value_of(self, field: [u8]) -> List<u8> {
-  claim result == if @is_quoted(field) { undoubled(field, 1) } else { field }
+  claim result == @meaning(field)
 
   if not @is_quoted(field) { return copy field }
 
@@ -130,6 +130,11 @@ pub proof fn an_answer_stays_in_its_field(
 pub spec fn Dialect.is_field(self, field: [u8]) -> Bool {
   if @opens_quote(field) { return closing_end(field, 1) == field.size }
   every byte in field { byte != @delimiter and byte != '\n' }
+}
+
+// What a whole field says.
+pub spec fn Dialect.meaning(self, field: [u8]) -> [u8] {
+  if @opens_quote(field) { undoubled(field, 1) } else { field }
 }
 
 // Where the field that `text` begins with ends, or 0 if its quote isn't closed.

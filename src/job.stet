@@ -25,7 +25,7 @@ pub fn Job.run(self, take input: io.Reader, publish: fn([u8]) fails io.Error) {
   claim before Job.rebuild(_, _, _, _, _) { Pool.finish returned _ }
   claim if succeeds { Pool.finish returned _ }
 
-  selection = Selection.new(@dialect, @choices, @has_header)
+  selection = Selection.new(@choices, @has_header)
   var waiting = Spool.new(@memory_bytes), pool = Pool.start(@filters, @dialect, @memory_bytes)
   answers = @ask_filters(input, selection, edit waiting, edit pool) catch failure {
     pool.stop()
@@ -53,9 +53,7 @@ fn Job.ask_filters(
     splitter.add(chunk)
     while splitter.next() {
       record = splitter.record()
-      for route in selection.routes_of(record) {
-        pool.ask(route.filter, @dialect.value_of(record.field(route.field)))
-      }
+      for route in selection.routes_of(record) { pool.ask(route.filter, record.value(route.field)) }
     }
 
     waiting.add(chunk else break)

@@ -22,6 +22,17 @@ pub spec fn Record.row(self) -> Row { row_of(@bytes, @fields, @line == 1) }
 
 pub fn Record.field(self, index: Size) -> [u8] { @bytes[@fields[index].from..@fields[index].to] }
 
+// What the field says, without its quotes.
+pub fn Record.value(self, index: Size) -> List<u8> {
+  claim result == @value_at(index)
+
+  @dialect.value_of(@field(index))
+}
+
+pub spec fn Record.value_at(self, index: Int) -> [u8] {
+  @dialect.meaning(@row().fields.get(index) else [])
+}
+
 pub table Damage   | message: Str {
   unclosed_quote   | "a quote is never closed"
   text_after_quote | "there's text after a closing quote"

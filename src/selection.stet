@@ -1,5 +1,4 @@
 // Works out which fields of a record go to which filter.
-import ./fields { Dialect }
 import ./records { Record }
 
 // The user's name for a column, which is its number or its heading, and the index of its filter.
@@ -19,19 +18,49 @@ pub data BadColumn { column: List<u8>, mistake: Mistake }
 pub data ShortRecord { line: Int, fields: Size, needed: Int }
 
 // It follows one pass through the table. `routes` is none until the header has been seen.
-pub type Selection { dialect: Dialect, choices: List<Choice>, routes: List<Route>? }
+pub type Selection {
+  pub readonly choices: List<Choice>,
+  pub readonly routes: List<Route>?,
+  pub readonly headings: List<List<u8>>? = none,
+}
+  claim if @routes is some(routes) {
+    are_in_order(routes) and are_chosen(routes, @choices, @headings)
+  }
 
-pub fn Selection.new(dialect: Dialect, choices: [Choice], has_header: Bool) -> Selection {
-  Selection { dialect, choices, routes: if has_header { none } else { resolve(choices, none) } }
+pub fn Selection.new(choices: [Choice], has_header: Bool) -> Selection {
+  claim if succeeds {
+    result.choices == choices and result.headings is none and (result.routes is none) == has_header
+  }
+
+  Selection { choices, routes: if has_header { none } else { resolve(choices, none) } }
 }
 
 // Returns the routes of the table's next record, from left to right. The header and empty lines
 // have none.
 pub fn Selection.routes_of(edit self, record: Record) -> List<Route> {
+  spec is_blank = record.fields.is_empty()
+  spec is_header = old @routes is none and not is_blank
+  claim if succeeds {
+    if is_blank or is_header { result.is_empty() } else { @routes == result }
+  }
+
+  claim if succeeds {
+    are_in_order(result) and every route in result { route.field < record.fields.size }
+  }
+
+  claim if succeeds and is_header {
+    @routes is not none
+      and @headings is some(headings)
+      and headings.size == record.fields.size
+      and every i in 0..headings.size { headings[i] == record.value_at(i) }
+  }
+
+  claim if is_header { @choices == old @choices } else { self == old self }
+
   if record.fields.is_empty() { return [] }
   if @routes is none {
-    headings = List.filled_by(record.fields.size, index => @dialect.value_of(record.field(index)))
-    @routes = resolve(@choices, headings)
+    headings = List.filled_by(record.fields.size, index => record.value(index))
+    self = Selection { choices: @choices, routes: resolve(@choices, headings), headings }
     return []
   }
 
@@ -44,8 +73,17 @@ pub fn Selection.routes_of(edit self, record: Record) -> List<Route> {
 }
 
 fn resolve(choices: [Choice], headings: [List<u8>]?) -> List<Route> {
+  claim if succeeds {
+    are_in_order(result) and are_chosen(result, choices, headings)
+  }
+
   var routes = List<Route>()
-  for choice in choices {
+  for at, choice in choices {
+    invariant are_chosen(routes, choices[..at], headings)
+    invariant every i in 0..routes.size {
+      every j in i + 1..routes.size { routes[i].field != routes[j].field }
+    }
+
     field = find_field(choice.column, headings) catch mistake {
       fail BadColumn { column: choice.column, mistake }
     }
@@ -63,6 +101,8 @@ fn resolve(choices: [Choice], headings: [List<u8>]?) -> List<Route> {
 
 // A number always means a position, even if a heading is spelled the same.
 fn find_field(column: [u8], headings: [List<u8>]?) -> Size {
+  claim if succeeds { is_name_of(column, result, headings) }
+
   if column.parse_digits(10) is some(number) and Size.of(number - 1) is some(field) {
     if headings is some(all) and field >= all.size { fail Mistake.unknown_name }
     return field
@@ -71,4 +111,35 @@ fn find_field(column: [u8], headings: [List<u8>]?) -> Size {
   all = headings else fail Mistake.not_a_number
   if all.count(heading => heading == column) > 1 { fail Mistake.ambiguous_name }
   all.find_where(heading => heading == column) else fail Mistake.unknown_name
+}
+
+// From left to right, and no field twice.
+pub spec fn are_in_order(routes: [Route]) -> Bool {
+  every i in 0..routes.size {
+    every j in i + 1..routes.size { routes[i].field < routes[j].field }
+  }
+}
+
+// There's a route for each choice, and no other.
+spec fn are_chosen(routes: [Route], choices: [Choice], headings: [List<u8>]?) -> Bool {
+  (every route in routes {
+    any choice in choices { is_route_for(choice, route, headings) }
+  })
+    and every choice in choices {
+      any route in routes { is_route_for(choice, route, headings) }
+    }
+}
+
+spec fn is_route_for(choice: Choice, route: Route, headings: [List<u8>]?) -> Bool {
+  route.filter == choice.filter and is_name_of(choice.column, route.field, headings)
+}
+
+spec fn is_name_of(column: [u8], field: Int, headings: [List<u8>]?) -> Bool {
+  if column.parse_digits(10) is some(number) and 0 <= number - 1 <= 1 << 56 {
+    return field == number - 1
+  }
+
+  headings is some(all)
+    and all.get(field) == column
+    and all.count(heading => heading == column) == 1
 }

@@ -1,9 +1,10 @@
+import ./fields { Dialect }
 import ./records { Splitter }
 
 // Gives each column a filter of its own, and shows each record's routes as FIELD>FILTER.
 fn routes_in(input: Str, columns: [Str], has_header: Bool = false) -> List<Text> {
   choices = List.filled_by(columns.size, filter => Choice { column: columns[filter].bytes, filter })
-  var selection = Selection.new(Dialect {}, choices, has_header)
+  var selection = Selection.new(choices, has_header)
   var splitter = Splitter.new(Dialect {}), shown = List<Text>()
   splitter.add(input.bytes)
   while splitter.next() {
