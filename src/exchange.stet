@@ -14,6 +14,7 @@ pub table Flaw | message: Str {
 }
 
 // `line` is a line of the filter's output, counting from 1.
+pub data Answer { line: Int, value: List<u8> }
 pub data BadAnswer { line: Int, flaw: Flaw }
 
 pub type Exchange {
@@ -88,6 +89,9 @@ pub fn Exchange.end_output(edit self) { @check_lines([], true) }
 // Answers are checked on arrival, as far as they can be without their values.
 fn Exchange.check_lines(edit self, take chunk: List<u8>, has_ended: Bool) {
   while @arriving.next_from_buffer(edit chunk, has_ended) catch _ { panic("lines have no limit") } {
+    // Most lines can't be wrong, and needn't be decoded twice.
+    if @dialect.has_quotes and not @arriving.line().has('\\') { continue }
+
     line = @arriving.number
     answer = escaping.read_line(@arriving.line_with_ending())
       else fail BadAnswer { line, flaw: :bad_escape }
@@ -98,16 +102,16 @@ fn Exchange.check_lines(edit self, take chunk: List<u8>, has_ended: Bool) {
 }
 
 // Once all the answers have arrived, call this for each value in the order of the calls of `ask`.
-pub fn Exchange.answer_to(edit self, value: [u8]) -> List<u8> {
-  if not @is_pure { return @next_answer() }
+pub fn Exchange.answer_to(edit self, value: [u8]) -> Answer {
+  if not @is_pure {
+    answer = @next_answer()
+    return Answer { line: @replayed.number, value: answer }
+  }
 
   position = @distinct_values.position(value) else panic("the value was asked")
   if position == @distinct_answers.size { @distinct_answers.push(@next_answer()) }
-  @distinct_answers[position]
+  Answer { line: position + 1, value: @distinct_answers[position] }
 }
-
-// The number of the last line of output that `answer_to` has read.
-pub fn Exchange.last_line(self) -> Int { @replayed.number }
 
 fn Exchange.next_answer(edit self) -> List<u8> {
   has_line = @replayed.next(() => @answers.next()) catch streams.LineTooLong(_) {

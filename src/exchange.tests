@@ -25,7 +25,7 @@ test "a filter that echoes its input gives each value back" (
   for value in values { exchange.ask(value) }
   exchange.receive_all(exchange.all_input(), Int(size) + 1)
   expect exchange.tally.verdict(true, true) == :complete
-  for value in values { expect exchange.answer_to(value) == value }
+  for value in values { expect exchange.answer_to(value).value == value }
 }
 
 test "a pure filter gets each value once, and its answer is used for every repeat" {
@@ -34,7 +34,7 @@ test "a pure filter gets each value once, and its answer is used for every repea
   for value in values { exchange.ask(value) }
   expect exchange.all_input() == "a\nb\n\n".bytes
   exchange.receive_all("1\n2\n3\n")
-  expect values.map(value => exchange.answer_to(value)).join([]) == "121323".bytes
+  expect values.map(value => exchange.answer_to(value).value).join([]) == "121323".bytes
 }
 
 test "a byte-order mark in an answer is data, and the last answer needs no line ending" {

@@ -82,6 +82,16 @@ pub fn Dialect.has_separator(self, value: [u8]) -> Bool { value.has(@delimiter) 
 pub fn Dialect.field_for(self, take value: List<u8>, prefers_quotes: Bool) -> List<u8> {
   require @can_hold(value)
 
+  claim @is_field(result) and @meaning(result) == value and result.last() != '\r' by {
+    if @opens_quote(result) {
+      quotes_read_back(value, result, 1)
+      quotes_close(value, result, 1)
+    }
+  }
+
+  claim if @has_quotes and prefers_quotes { result.first() == '"' }
+  claim result.first() == '"' or result == value
+
   if @has_quotes and (prefers_quotes or @needs_quotes(value)) { quote(value) } else { value }
 }
 

@@ -5,7 +5,7 @@
 import children { Children }
 import exec
 import tasks
-import ./exchange { BadAnswer, Exchange, Flaw }
+import ./exchange { Answer, BadAnswer, Exchange }
 import ./fields { Dialect }
 
 // How long a filter's processes get to end by themselves before they're killed.
@@ -91,7 +91,7 @@ pub fn Pool.finish(edit self) -> Answers {
 pub fn Pool.stop(edit self) { @processes.stop_all() }
 
 // Call this for each value in the order of the calls of `Pool.ask`.
-pub fn Answers.answer_to(edit self, filter: Size, value: [u8]) -> List<u8> {
+pub fn Answers.answer_to(edit self, filter: Size, value: [u8]) -> Answer {
   @filters[filter].exchange.answer_to(value)
 }
 
@@ -100,11 +100,8 @@ pub fn Answers.are_doubtful(self) -> Bool {
   @filters.any(filter => filter.exchange.has_doubtful_answer)
 }
 
-// Blames the answer that was last read from this filter. An answer that's used several times is
-// refused at the first or not at all.
-pub fn Answers.refusal(self, filter: Size, flaw: Flaw) -> FilterFailed {
-  line = @filters[filter].exchange.last_line()
-  @filters[filter].failure(:bad_answer(BadAnswer { line, flaw }))
+pub fn Answers.refusal(self, filter: Size, bad: BadAnswer) -> FilterFailed {
+  @filters[filter].failure(:bad_answer(bad))
 }
 
 fn Pool.feed(edit self, index: Size) {

@@ -42,7 +42,7 @@ fn answers_of(commands: [Text], values: [Str] = ["a", "b"]) -> Answers {
 test "filters may answer before or after they read more than a pipe holds" {
   long = "v".repeat(100_000)
   var answers = answers_of(["late", "early"], [long, long])
-  expect [0, 1, 0, 1].map(filter => answers.answer_to(filter, long)).join([]) == "1x2y".bytes
+  expect [0, 1, 0, 1].map(filter => answers.answer_to(filter, long).value).join([]) == "1x2y".bytes
 }
 
 test "a filter gets its values while more are awaited" {
@@ -59,7 +59,7 @@ test "a filter that's ahead of its values is judged by the final count" {
   }
 
   var answers = pool.finish()
-  expect answers.answer_to(0, "a") == "x".bytes
+  expect answers.answer_to(0, "a").value == "x".bytes
 }
 
 test "one filter's fault is reported without waiting for the others" {

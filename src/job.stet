@@ -86,10 +86,9 @@ fn Job.rebuild(
     while splitter.next() {
       record = splitter.record()
       routes = selection.routes_of(record)
-      stitch.put_record(edit out, @dialect, record, routes, (filter, value) => {
-        answers.answer_to(filter, value)
-      }) catch Unwritable(e) {
-        fail answers.refusal(e.filter, e.flaw)
+      given = routes.map(route => answers.answer_to(route.filter, record.value(route.field)))
+      stitch.put_record(edit out, record, routes, given) catch unwritable {
+        fail answers.refusal(unwritable.filter, unwritable.bad)
       }
     }
 

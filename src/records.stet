@@ -251,6 +251,12 @@ pub proof fn a_record_is_its_row(record: Record) {
   if record.fields.size > 0 { fields_join_up(record, 0) }
 }
 
+pub proof fn fields_are_in_order(record: Record) {
+  claim every i in 0..record.fields.size {
+    every j in i + 1..record.fields.size { record.fields[i].to < record.fields[j].from }
+  }
+}
+
 proof fn fields_join_up(record: Record, index: Int) {
   require 0 <= index < record.fields.size
 

@@ -1,65 +1,117 @@
 // Rebuilds a record with its answers in place of the chosen fields.
-import ./exchange { Flaw }
+part proofs/stitch
+
+import ./exchange { Answer, BadAnswer, Flaw }
 import ./fields { Dialect, byte_order_mark }
+import ./grammar { Row }
 import ./records { Record, Span }
 import ./selection { Route }
 
 pub data Change { span: Span, field: List<u8> }
 
 // An answer that can't be written in its field.
-pub data Unwritable { filter: Size, flaw: Flaw }
+pub data Unwritable { filter: Size, bad: BadAnswer }
 
-// Appends the rebuilt record. `answer_to` gets a filter's index and the value that it was asked.
-pub fn put_record<E>(
-  edit out: List<u8>,
-  dialect: Dialect,
-  record: Record,
-  routes: [Route],
-  answer_to: fn(Size, [u8]) -> List<u8> fails E,
-) {
-  splice(edit out, record.bytes, changes_for(dialect, record, routes, answer_to))
-}
+// Appends the rebuilt record. There's one answer for each route.
+pub fn put_record(edit out: List<u8>, record: Record, routes: [Route], take answers: List<Answer>) {
+  proved require are_for(record, routes, answers)
 
-fn changes_for<E>(
-  dialect: Dialect,
-  record: Record,
-  routes: [Route],
-  answer_to: fn(Size, [u8]) -> List<u8> fails E,
-) -> List<Change> {
-  // Only a chosen field is ever changed.
-  claim if succeeds {
-    every change in result {
-      any route in routes { record.fields.get(route.field) == change.span }
+  claim (old out).is_prefix_of(out)
+
+  // An answer that equals its value is never refused, and nor is any answer if there are quotes.
+  claim succeeds
+    == every k in 0..routes.size { can_take(record, routes[k].field, answers[k].value) }
+
+  // Whatever follows it in the table, what's appended reads back as exactly one record. It has each
+  // answer in its own field, and every other byte as it was.
+  claim every rest: List<u8> {
+    if succeeds
+        and not vanishes(record, answers)
+        and (rest.is_empty() or record.bytes.last() == '\n') {
+      rebuilt = out[(old out).size..]
+      row = grammar.first_row(record.dialect, rebuilt + rest, record.line == 1)
+      row.bytes(record.dialect) == rebuilt and is_answered(record, row, routes, answers)
     }
   }
 
+  claim if succeeds and vanishes(record, answers) {
+    out == old out + record.row().mark + record.row().ending
+  }
+
+  changes = changes_for(record, routes, answers)
+  splice(edit out, record.bytes, changes)
+  proof changes_make_a_row(record, routes, old answers, changes)
+  spec changed = changed_row(record, routes, changes)
+  prove out[(old out).size..] == changed.bytes(record.dialect)
+  prove every rest: List<u8> {
+    if not vanishes(record, old answers) and (rest.is_empty() or record.bytes.last() == '\n') {
+      grammar.first_row(record.dialect, changed.bytes(record.dialect) + rest, record.line == 1)
+        == changed
+    }
+  } by {
+    grammar.a_row_reads_back(record.dialect, changed, record.line == 1, rest)
+  }
+}
+
+fn changes_for(record: Record, routes: [Route], take answers: List<Answer>) -> List<Change> {
+  proved require are_for(record, routes, answers)
+
+  claim succeeds
+    == every k in 0..routes.size { can_take(record, routes[k].field, answers[k].value) }
+
+  // Only a chosen field is ever changed.
+  claim if succeeds { are_changes_for(record, routes, answers, result) }
+  claim if succeeds { are_apart(result, 0, record.bytes.size) } by {
+    records.fields_are_in_order(record)
+  }
+
   var changes = List<Change>()
-  for route in routes {
-    original = record.field(route.field)
-    value = dialect.value_of(original)
-    answer = answer_to(route.filter, value)
-    if answer == value { continue }  // It keeps its spelling.
-    if not dialect.can_hold(answer) {
-      fail Unwritable { filter: route.filter, flaw: :needs_quotes }
+  changes.reserve(routes.size)
+  for at, answer in take answers {
+    invariant changes.size == at
+      and are_changes_for(record, routes[..at], (old answers)[..at], changes)
+    invariant every k in 0..at { can_take(record, routes[k].field, (old answers)[k].value) }
+
+    route = routes[at]
+    Answer { line, value } = take answer
+    field = spelling_for(record, route.field, value) catch flaw {
+      fail Unwritable { filter: route.filter, bad: BadAnswer { line, flaw } }
     }
 
-    // At the very start of the table, these bytes wouldn't be read as part of a bare field.
-    span = record.fields[route.field]
-    is_like_a_mark = record.line == 1 and span.from == 0 and answer.starts_with(byte_order_mark)
-    if is_like_a_mark and not dialect.has_quotes {
-      fail Unwritable { filter: route.filter, flaw: :like_a_mark }
-    }
-
-    // With no quotes, a record's only field could turn into an empty line, which isn't a record.
-    would_vanish = record.fields.size == 1 and answer.is_empty()
-    field = dialect.field_for(answer, dialect.is_quoted(original) or is_like_a_mark or would_vanish)
-    changes.push(Change { span, field })
+    changes.push(Change { span: record.fields[route.field], field })
   }
 
   changes
 }
 
+fn spelling_for(record: Record, index: Size, take answer: List<u8>) -> List<u8> {
+  require index < record.fields.size
+
+  claim succeeds == can_take(record, index, answer)
+  claim if succeeds { is_spelling_for(record, index, answer, result) }
+
+  dialect = record.dialect
+  original = record.field(index)
+  is_quoted = dialect.is_quoted(original)
+
+  // An answer that equals its value keeps its spelling.
+  if not is_quoted and answer == original { return answer }
+  if is_quoted and answer == dialect.value_of(original) { return copy original }
+  if not dialect.can_hold(answer) { fail Flaw.needs_quotes }
+
+  // At the very start of the table, these bytes wouldn't be read as part of a bare field.
+  is_like_a_mark =
+    record.line == 1 and record.fields[index].from == 0 and answer.starts_with(byte_order_mark)
+  if is_like_a_mark and not dialect.has_quotes { fail Flaw.like_a_mark }
+
+  // With no quotes, a record's only field could turn into an empty line, which isn't a record.
+  would_vanish = record.fields.size == 1 and answer.is_empty()
+  dialect.field_for(answer, is_quoted or is_like_a_mark or would_vanish)
+}
+
 fn splice(edit out: List<u8>, bytes: [u8], changes: [Change]) {
+  proved require are_apart(changes, 0, bytes.size)
+
   claim out == old out + spliced(bytes, 0, changes)
 
   var at = 0
@@ -76,11 +128,7 @@ fn splice(edit out: List<u8>, bytes: [u8], changes: [Change]) {
 // fields before it have grown.
 pub proof fn other_bytes_are_kept(bytes: [u8], at: Int, changes: [Change], position: Int) {
   require 0 <= at <= position < bytes.size
-  require every change in changes { at <= change.span.from and change.span.to <= bytes.size }
-  require every i in 0..changes.size {
-    every j in i + 1..changes.size { changes[i].span.to <= changes[j].span.from }
-  }
-
+  require are_apart(changes, at, bytes.size)
   require every change in changes { not (change.span.from <= position < change.span.to) }
 
   claim spliced(bytes, at, changes).get(position - at + growth_before(position, changes))
@@ -89,6 +137,14 @@ pub proof fn other_bytes_are_kept(bytes: [u8], at: Int, changes: [Change], posit
   if changes.size > 0 and changes[0].span.to <= position {
     other_bytes_are_kept(bytes, changes[0].span.to, changes[1..], position)
   }
+}
+
+// The changes are in order, don't overlap, and lie between `from` and `to`.
+spec fn are_apart(changes: [Change], from: Int, to: Int) -> Bool {
+  (every change in changes { from <= change.span.from and change.span.to <= to })
+    and every i in 0..changes.size {
+      every j in i + 1..changes.size { changes[i].span.to <= changes[j].span.from }
+    }
 }
 
 spec fn growth_before(position: Int, changes: [Change]) -> Int {
@@ -102,4 +158,69 @@ spec fn spliced(bytes: [u8], at: Int, changes: [Change]) -> [u8] {
   change = changes.first() else return bytes.slice(at, bytes.size) else []
   kept = bytes.slice(at, change.span.from) else []
   kept + change.field + spliced(bytes, change.span.to, changes[1..])
+}
+
+spec fn are_for(record: Record, routes: [Route], answers: [Answer]) -> Bool {
+  answers.size == routes.size
+    and selection.are_in_order(routes)
+    and every route in routes { route.field < record.fields.size }
+}
+
+spec fn begins_table(record: Record, index: Int) -> Bool {
+  record.line == 1 and index == 0 and record.row().mark.is_empty()
+}
+
+spec fn can_take(record: Record, index: Int, answer: [u8]) -> Bool {
+  answer == record.value_at(index)
+    or record.dialect.has_quotes
+    or not (answer.has(record.dialect.delimiter)
+      or answer.has('\n')
+      or answer.last() == '\r'
+      or (begins_table(record, index) and grammar.begins_with_mark(answer)))
+}
+
+// Without quotes, an empty answer for a record's only field leaves an empty line.
+spec fn vanishes(record: Record, answers: [Answer]) -> Bool {
+  not record.dialect.has_quotes
+    and record.fields.size == 1
+    and answers.size == 1
+    and answers[0].value.is_empty()
+}
+
+spec fn is_answered(record: Record, after: Row, routes: [Route], answers: [Answer]) -> Bool {
+  before = record.row()
+  after.mark == before.mark
+    and after.ending == before.ending
+    and after.fields.size == before.fields.size
+    and (every i in 0..before.fields.size {
+      routes.any(route => route.field == i) or after.fields[i] == before.fields[i]
+    })
+    and every k in 0..routes.size {
+      i = routes[k].field
+      after.fields.get(i) is some(field)
+        and answers.get(k) is some(answer)
+        and record.dialect.meaning(field) == answer.value
+        and (answer.value != record.value_at(i) or before.fields.get(i) == field)
+    }
+}
+
+spec fn is_spelling_for(record: Record, index: Int, answer: [u8], field: [u8]) -> Bool {
+  if answer == record.value_at(index) { return record.row().fields.get(index) == field }
+  record.dialect.is_field(field)
+    and record.dialect.meaning(field) == answer
+    and field.last() != '\r'
+    and not (begins_table(record, index) and grammar.begins_with_mark(field))
+    and not (record.dialect.has_quotes and record.fields.size == 1 and field.is_empty())
+}
+
+spec fn are_changes_for(
+  record: Record,
+  routes: [Route],
+  answers: [Answer],
+  changes: [Change],
+) -> Bool {
+  changes.size == routes.size and answers.size == routes.size and every k in 0..routes.size {
+    record.fields.get(routes[k].field) == changes[k].span
+      and is_spelling_for(record, routes[k].field, answers[k].value, changes[k].field)
+  }
 }

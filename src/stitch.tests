@@ -7,7 +7,7 @@ fn rebuilt(line: Str, chosen: [Size], answer: Str) -> Text {
   splitter.add(line.bytes)
   while splitter.next() {
     record = splitter.record()
-    put_record(edit out, Dialect {}, record, routes, (_, _) => answer.bytes)
+    put_record(edit out, record, routes, routes.map(_ => Answer { line: 1, value: answer.bytes }))
   }
 
   out.utf8_lossy()
