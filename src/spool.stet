@@ -12,36 +12,87 @@ pub type Spool {
   read_at: Size = 0,
   write_at: Size = 0,
   newest: List<u8> = [],
+  // All that was ever added and removed, and what the file should hold.
+  pub readonly added: ProofOnly<List<u8>> = proof_only([]),
+  pub readonly removed: ProofOnly<List<u8>> = proof_only([]),
+  written: ProofOnly<List<u8>> = proof_only([]),
+  // Whether every read of the file gave what was written there. No proof can know that of a disk.
+  pub readonly is_intact: ProofOnly<Bool> = proof_only(true),
 } where read_at <= write_at
+  claim @written.size == @write_at and (@file is not none or @write_at == 0)
+  claim if @is_intact { @added == @removed + @written[@read_at..] + @newest }
 
-pub fn Spool.new(memory_bytes: Size) -> Spool { Spool { memory_bytes } }
+pub fn Spool.new(memory_bytes: Size) -> Spool {
+  claim result.added.is_empty() and result.removed.is_empty() and result.is_intact
+
+  Spool { memory_bytes }
+}
 
 pub fn Spool.add(edit self, bytes: [u8]) {
+  claim @added == old @added + bytes and @removed == old @removed and @is_intact == old @is_intact
+  claim if succeeds { @newest.size <= @memory_bytes }
+
+  // `written` follows the file, which only grows at its end.
+  claim never uses files except [file_changes.create_unnamed, io.File.write_at]
+  claim io.File.write_at.calls.size <= 1
+  claim before io.File.write_at(_, at, _) { at == (old @written).size }
+  claim if succeeds {
+    (io.File.write_at never called and @written == old @written)
+      or any io.File.write_at(_, _, data) returned _ { @written == old @written + data }
+  }
+
+  claim if old @file is not none { file_changes.create_unnamed never called }
+
   @newest.extend(bytes)
+  @added = proof_only(@added + bytes)
   if @newest.size <= @memory_bytes { return }
 
   if @file is none { @file = file_changes.create_unnamed(io.temp_folder()) }
   file = @file else panic("the file was just made")
   file.write_at(@write_at, @newest)
+  @written = proof_only(@written + @newest)
   @write_at += @newest.size
   @newest.clear()
 }
 
 // Removes and returns some of the oldest bytes, or none if there aren't any.
 pub fn Spool.next(edit self) -> List<u8>? {
+  // The bytes come out in the order that they went in, each once, and none is left behind.
+  claim @added == old @added
+  claim if succeeds { @removed == old @removed + (result else []) }
+  claim if @is_intact { old @is_intact and @removed.is_prefix_of(@added) }
+  claim if succeeds and @is_intact { (result is none) == (old @removed == @added) }
+  claim if succeeds and result is some(chunk) { not chunk.is_empty() }
+
+  // `is_intact` and `written` follow the file.
+  claim never uses files except [io.File.read_exact, io.File.resize]
+  claim if succeeds {
+    @is_intact
+      == (old @is_intact and every io.File.read_exact(_, at, size) returned chunk {
+        chunk == (old @written).slice(at, at + size)
+      })
+  }
+
+  claim if succeeds { @written == old @written or @written.is_empty() }
+  claim every io.File.resize(_, size) returned _ { size == @written.size }
+
   if @file is some(file) and @read_at < @write_at {
     size = min(@write_at - @read_at, read_size)
     chunk = file.read_exact(@read_at, size) else fail file.error(:changed)
+    @is_intact = proof_only(@is_intact and chunk == @written[@read_at..@read_at + size])
+    @removed = proof_only(@removed + chunk)
     @read_at += size
     if @read_at == @write_at {
       // Nothing in the file is needed any more, so its space can be given back.
       file.resize(0)
       @read_at = 0
       @write_at = 0
+      @written = proof_only([])
     }
 
     return chunk
   }
 
+  @removed = proof_only(@removed + @newest)
   if @newest.is_empty() { none } else { replace(edit @newest, []) }
 }
