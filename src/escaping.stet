@@ -22,7 +22,7 @@ table byte_for(letter: u8) -> u8? {
 
 // Appends `value` as one line.
 pub fn put_line(edit out: List<u8>, value: [u8]) {
-  claim out == old out + escaped(value) + ['\n']
+  claim out == old out + line_for(value)
 
   for at, byte in value {
     invariant out + escaped(value[at..]) == old out + escaped(value)
@@ -43,7 +43,7 @@ pub fn put_line(edit out: List<u8>, value: [u8]) {
 pub fn read_line(line: [u8]) -> List<u8>? {
   // Whatever `put_line` writes reads back as the same value.
   claim every value: [u8] {
-    if line == escaped(value) + ['\n'] { result is some(found) and found == value }
+    if line == line_for(value) { result is some(found) and found == value }
   } by {
     round_trip(value)
   }
@@ -71,6 +71,8 @@ fn unescape(text: [u8]) -> List<u8>? {
 
   value
 }
+
+pub spec fn line_for(value: [u8]) -> [u8] { escaped(value) + ['\n'] }
 
 spec fn escaped(value: [u8]) -> [u8] {
   // No value can break its line, or hide a tab or a NUL from a filter that splits on them.

@@ -1,12 +1,12 @@
-fn line_for(value: [u8]) -> List<u8> {
+fn written(value: [u8]) -> List<u8> {
   var line = List<u8>()
   put_line(edit line, value)
   line
 }
 
 test "only the awkward bytes are escaped" {
-  expect line_for("a\\b\nc\rd\te\0é,\"") == concat([`a\\b\nc\rd\te\0é,"`, "\n"])
-  expect line_for("") == "\n".bytes
+  expect written("a\\b\nc\rd\te\0é,\"") == concat([`a\\b\nc\rd\te\0é,"`, "\n"])
+  expect written("") == "\n".bytes
 }
 
 test "an answer may end with LF, CR LF or nothing" {
@@ -14,7 +14,7 @@ test "an answer may end with LF, CR LF or nothing" {
 }
 
 test "an escape survives a change to capitals" {
-  expect read_line(line_for("a\n\r\t\0\\n").upper_ascii()) == "A\n\r\t\0\\N".bytes
+  expect read_line(written("a\n\r\t\0\\n").upper_ascii()) == "A\n\r\t\0\\N".bytes
 }
 
 test "a backslash that begins no escape is refused" {
@@ -22,7 +22,7 @@ test "a backslash that begins no escape is refused" {
 }
 
 test "any value makes one line, which reads back the same" (value: List<u8>) {
-  line = line_for(value)
+  line = written(value)
   expect line.find('\n') == line.size - 1
   expect read_line(line) == value
 }

@@ -19,7 +19,7 @@ pub data BadAnswer { line: Int, flaw: Flaw }
 
 pub type Exchange {
   dialect: Dialect,
-  is_pure: Bool,
+  pub readonly is_pure: Bool,
   pub readonly tally: Tally,
   // Whether some answer can be used only if it turns out to equal its value.
   pub readonly has_doubtful_answer: Bool = false,
@@ -32,10 +32,19 @@ pub type Exchange {
   distinct_values: Set<List<u8>> = Set(),
   distinct_answers: List<List<u8>> = [],
   scratch: List<u8> = [],
+  // The values that were queued, in order.
+  pub readonly sent: ProofOnly<List<List<u8>>> = proof_only([]),
 }
+  // The filter's input is one line for each of those values, and nothing else.
+  claim @values.added == @sent.flat_map(value => escaping.line_for(value))
+  claim @tally.values == @sent.size
+  claim if @is_pure { @distinct_values.keys() == @sent }
+  claim @tally.has_counted(@answers.added)
 
 // A pure filter is one whose answer depends on the value alone.
 pub fn Exchange.new(dialect: Dialect, is_pure: Bool, memory_bytes: Size) -> Exchange {
+  claim result.is_pure == is_pure and result.sent.is_empty() and result.answers.added.is_empty()
+
   Exchange {
     dialect,
     is_pure,
@@ -50,6 +59,8 @@ pub fn Exchange.new(dialect: Dialect, is_pure: Bool, memory_bytes: Size) -> Exch
 // Queues a value for the filter, unless it's pure and has had that value already.
 pub fn Exchange.ask(edit self, value: [u8]) {
   spec is_repeat = (old @is_pure) and (old @distinct_values).has(value)
+  claim @sent
+    == if (old @is_pure) and (old @sent).has(value) { old @sent } else { old @sent + [value] }
   claim if succeeds {
     @tally.values == old @tally.values + if is_repeat { 0 } else { 1 }
   }
@@ -69,15 +80,28 @@ pub fn Exchange.ask(edit self, value: [u8]) {
 
   @scratch.clear()
   escaping.put_line(edit @scratch, value)
-  @values.add(@scratch)
   @tally.count_value()
+  @sent = proof_only(@sent + [value])
+  @values.add(@scratch)
 }
 
 // Removes and returns the next bytes to write to the filter, if any are queued.
-pub fn Exchange.next_input(edit self) -> List<u8>? { @values.next() }
+pub fn Exchange.next_input(edit self) -> List<u8>? {
+  claim if succeeds { @values.removed == old @values.removed + (result else []) }
+  claim if succeeds and @values.is_intact {
+    @values.removed.is_prefix_of(@values.added)
+      and (result is none) == (old @values.removed == @values.added)
+  }
+
+  claim @sent == old @sent
+
+  @values.next()
+}
 
 // Keeps the next chunk of the filter's output.
 pub fn Exchange.receive(edit self, take chunk: List<u8>) {
+  claim @answers.added == old @answers.added + chunk and @sent == old @sent
+
   @tally.count_output(chunk)
   @answers.add(chunk)
   @check_lines(chunk, false)

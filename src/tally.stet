@@ -17,6 +17,12 @@ spec fn Tally.ended_lines(self) -> Int {
   if @is_mid_line { @answers - 1 } else { @answers }
 }
 
+// Whether `answers` is the number of lines in `output`.
+pub spec fn Tally.has_counted(self, output: [u8]) -> Bool {
+  @ended_lines() == output.count(byte => byte == '\n')
+    and @is_mid_line == (output.size > 0 and output[output.size - 1] != '\n')
+}
+
 // Counts the next chunk of the filter's output.
 pub fn Tally.count_output(edit self, chunk: [u8]) {
   claim @values == old @values
