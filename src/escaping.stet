@@ -48,6 +48,8 @@ pub fn read_line(line: [u8]) -> List<u8>? {
     round_trip(value)
   }
 
+  claim if result is some(found) { found == value_in(line) }
+
   unescape(line.strip_suffix("\r\n") else line.strip_suffix("\n") else line)
 }
 
@@ -73,6 +75,20 @@ fn unescape(text: [u8]) -> List<u8>? {
 }
 
 pub spec fn line_for(value: [u8]) -> [u8] { escaped(value) + ['\n'] }
+
+pub spec fn value_in(line: [u8]) -> [u8] {
+  if line.last() != '\n' { return unescaped(line) }
+  unescaped(line[..line.size - if line.get(line.size - 2) == '\r' { 2 } else { 1 }])
+}
+
+// A value makes exactly one line, which spells that value.
+pub proof fn a_value_makes_one_line(value: [u8]) {
+  spec line = line_for(value)
+  claim line.find_where(byte => byte == '\n') == line.size - 1
+  claim value_in(line) == value
+
+  round_trip(value)
+}
 
 spec fn escaped(value: [u8]) -> [u8] {
   // No value can break its line, or hide a tab or a NUL from a filter that splits on them.

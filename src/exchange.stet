@@ -6,6 +6,7 @@ import ./escaping
 import ./fields { Dialect }
 import ./spool { Spool }
 import ./tally { Tally }
+import ./transcript { Transcript }
 
 pub table Flaw | message: Str {
   bad_escape   | `has a backslash that isn't part of \\, \n, \r, \t or \0`
@@ -24,10 +25,9 @@ pub type Exchange {
   // Whether some answer can be used only if it turns out to equal its value.
   pub readonly has_doubtful_answer: Bool = false,
   values: Spool,
-  answers: Spool,
   // The output is read twice: to check it as it arrives, and later to stitch it in.
   arriving: streams.LineReader,
-  replayed: streams.LineReader,
+  answers: Transcript,
   // For a pure filter only: each value in the order it was sent, and the answers read back so far.
   distinct_values: Set<List<u8>> = Set(),
   distinct_answers: List<List<u8>> = [],
@@ -36,23 +36,34 @@ pub type Exchange {
   pub readonly sent: ProofOnly<List<List<u8>>> = proof_only([]),
 }
   // The filter's input is one line for each of those values, and nothing else.
-  claim @values.added == @sent.flat_map(value => escaping.line_for(value))
+  claim @input() == lines_for(@sent)
   claim @tally.values == @sent.size
   claim if @is_pure { @distinct_values.keys() == @sent }
-  claim @tally.has_counted(@answers.added)
+  claim @tally.has_counted(@output())
+  claim if @is_pure { @distinct_answers.size == @answers.lines_read }
+  claim if @answers.spool.is_intact {
+    every i, answer in @distinct_answers { answer == answer_on_line(@output(), i + 1) }
+  }
+  claim @is_pure or @distinct_answers.is_empty()
+
+spec fn Exchange.input(self) -> [u8] { @values.added }
+spec fn Exchange.output(self) -> [u8] { @answers.spool.added }
+
+spec fn answer_on_line(output: [u8], line: Int) -> [u8] {
+  escaping.value_in(transcript.line_at(output, line))
+}
 
 // A pure filter is one whose answer depends on the value alone.
 pub fn Exchange.new(dialect: Dialect, is_pure: Bool, memory_bytes: Size) -> Exchange {
-  claim result.is_pure == is_pure and result.sent.is_empty() and result.answers.added.is_empty()
+  claim result.is_pure == is_pure and result.sent.is_empty() and result.output().is_empty()
 
   Exchange {
     dialect,
     is_pure,
     tally: Tally.new(),
     values: Spool.new(memory_bytes),
-    answers: Spool.new(memory_bytes),
     arriving: streams.LineReader.new(system.no_limit),
-    replayed: streams.LineReader.new(system.no_limit),
+    answers: Transcript.new(memory_bytes),
   }
 }
 
@@ -100,7 +111,7 @@ pub fn Exchange.next_input(edit self) -> List<u8>? {
 
 // Keeps the next chunk of the filter's output.
 pub fn Exchange.receive(edit self, take chunk: List<u8>) {
-  claim @answers.added == old @answers.added + chunk and @sent == old @sent
+  claim @output() == (old self).output() + chunk and @sent == old @sent
 
   @tally.count_output(chunk)
   @answers.add(chunk)
@@ -127,21 +138,69 @@ fn Exchange.check_lines(edit self, take chunk: List<u8>, has_ended: Bool) {
 
 // Once all the answers have arrived, call this for each value in the order of the calls of `ask`.
 pub fn Exchange.answer_to(edit self, value: [u8]) -> Answer {
+  // A pure filter's answer is on the line where that value was sent. Any other's come in order.
+  claim if succeeds {
+    if @is_pure {
+      @sent.get(result.line - 1) == value
+    } else {
+      result.line == old @answers.lines_read + 1 and @answers.lines_read == result.line
+    }
+  }
+
+  claim if succeeds and @answers.spool.is_intact {
+    result.value == answer_on_line(@output(), result.line)
+  }
+
+  claim @sent == old @sent and @output() == (old self).output() and @is_pure == old @is_pure
+
   if not @is_pure {
-    answer = @next_answer()
-    return Answer { line: @replayed.number, value: answer }
+    answer = next_answer(edit @answers)
+    return Answer { line: @answers.lines_read, value: answer }
   }
 
   position = @distinct_values.position(value) else panic("the value was asked")
-  if position == @distinct_answers.size { @distinct_answers.push(@next_answer()) }
+  if position == @distinct_answers.size { @distinct_answers.push(next_answer(edit @answers)) }
   Answer { line: position + 1, value: @distinct_answers[position] }
 }
 
-fn Exchange.next_answer(edit self) -> List<u8> {
-  has_line = @replayed.next(() => @answers.next()) catch streams.LineTooLong(_) {
-    panic("lines have no limit")
-  }
+fn next_answer(edit answers: Transcript) -> List<u8> {
+  answers.next()
+  if answers.line().is_empty() { panic("the answers were counted") }
+  escaping.read_line(answers.line()) else panic("the answers were checked")
+}
 
-  if not has_line { panic("the answers were counted") }
-  escaping.read_line(@replayed.line_with_ending()) else panic("the answers were checked")
+// Each value is on the line of the filter's input that its answer is taken from. So a filter that
+// gives a line back as it came gives back that value, whatever bytes it has.
+pub proof fn each_value_has_its_line(exchange: Exchange, index: Int) {
+  require 0 <= index < exchange.sent.size
+
+  claim transcript.line_at(exchange.input(), index + 1) == escaping.line_for(exchange.sent[index])
+  claim answer_on_line(exchange.input(), index + 1) == exchange.sent[index]
+
+  lines_are_skipped(exchange.sent, index)
+  first_line_is_first_value(exchange.sent[index..])
+  escaping.a_value_makes_one_line(exchange.sent[index])
+}
+
+spec fn lines_for(values: [List<u8>]) -> [u8] { values.flat_map(value => escaping.line_for(value)) }
+
+proof fn lines_are_skipped(values: [List<u8>], count: Int) {
+  require 0 <= count <= values.size
+
+  claim transcript.after_lines(lines_for(values), count) == lines_for(values[count..])
+
+  if count > 0 {
+    lines_are_skipped(values, count - 1)
+    first_line_is_first_value(values[count - 1..])
+  }
+}
+
+proof fn first_line_is_first_value(values: [List<u8>]) {
+  require values.size > 0
+
+  spec line = escaping.line_for(values[0])
+  claim lines_for(values) == line + lines_for(values[1..])
+  claim lines_for(values).find_where(byte => byte == '\n') == line.size - 1
+
+  escaping.a_value_makes_one_line(values[0])
 }

@@ -40,8 +40,8 @@ test "a pure filter gets each value once, and its answer is used for every repea
 test "a byte-order mark in an answer is data, and the last answer needs no line ending" {
   var exchange = Exchange.new(Dialect {}, false, 100)
   exchange.receive_all("\u{feff}\n\u{feff}", each(1, 100))
-  expect exchange.next_answer() == "\u{feff}".bytes
-  expect exchange.next_answer() == "\u{feff}".bytes
+  expect next_answer(edit exchange.answers) == "\u{feff}".bytes
+  expect next_answer(edit exchange.answers) == "\u{feff}".bytes
 }
 
 test "an answer that can't be used is refused when it arrives" {

@@ -22,6 +22,8 @@ pub type Spool {
   claim @written.size == @write_at and (@file is not none or @write_at == 0)
   claim if @is_intact { @added == @removed + @written[@read_at..] + @newest }
 
+pub spec fn Spool.queued(self) -> [u8] { @added.slice(@removed.size, @added.size) else [] }
+
 pub fn Spool.new(memory_bytes: Size) -> Spool {
   claim result.added.is_empty() and result.removed.is_empty() and result.is_intact
 
@@ -60,6 +62,7 @@ pub fn Spool.next(edit self) -> List<u8>? {
   // The bytes come out in the order that they went in, each once, and none is left behind.
   claim @added == old @added
   claim if succeeds { @removed == old @removed + (result else []) }
+  claim if fails { @removed == old @removed }
   claim if @is_intact { old @is_intact and @removed.is_prefix_of(@added) }
   claim if succeeds and @is_intact { (result is none) == (old @removed == @added) }
   claim if succeeds and result is some(chunk) { not chunk.is_empty() }
@@ -79,12 +82,15 @@ pub fn Spool.next(edit self) -> List<u8>? {
   if @file is some(file) and @read_at < @write_at {
     size = min(@write_at - @read_at, read_size)
     chunk = file.read_exact(@read_at, size) else fail file.error(:changed)
+
+    // Once nothing in the file is needed any more, its space is given back.
+    is_last = @read_at + size == @write_at
+    if is_last { file.resize(0) }
+
     @is_intact = proof_only(@is_intact and chunk == @written[@read_at..@read_at + size])
     @removed = proof_only(@removed + chunk)
     @read_at += size
-    if @read_at == @write_at {
-      // Nothing in the file is needed any more, so its space can be given back.
-      file.resize(0)
+    if is_last {
       @read_at = 0
       @write_at = 0
       @written = proof_only([])
