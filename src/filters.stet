@@ -43,6 +43,10 @@ spec fn Filter.has_ended_well(self) -> Bool {
 }
 
 pub fn Pool.start(declared: [Declared], dialect: Dialect, memory_bytes: Size) -> Pool {
+  // No filter is left out, and only one that's declared pure is spared its repeats.
+  claim result.filters.size == declared.size
+    and every i in 0..declared.size { result.filters[i].exchange.is_pure == declared[i].is_pure }
+
   options = exec.Start {
     input: :pipe,
     output: :pipe,

@@ -1,5 +1,6 @@
 // One run, in two passes. The first sends values to the filters while the table waits in a spool.
 // The second, which begins only when all the answers are counted, reads it back and stitches.
+import exec
 import io
 import tasks
 import ./fields { Dialect }
@@ -24,6 +25,10 @@ pub fn Job.run(self, take input: io.Reader, publish: fn([u8]) fails io.Error) {
   // Only `rebuild` publishes, and an output file is committed only if this succeeds.
   claim before Job.rebuild(_, _, _, _, _) { Pool.finish returned _ }
   claim if succeeds { Pool.finish returned _ }
+
+  // `publish` is the job's only way out.
+  claim never uses Stdout except [publish]
+  claim never uses files except [publish, files.read, exec.start, Spool.add, Spool.next]
 
   selection = Selection.new(@choices, @has_header)
   var waiting = Spool.new(@memory_bytes), pool = Pool.start(@filters, @dialect, @memory_bytes)

@@ -1,16 +1,18 @@
 // pipefield [FILE] -f COLUMNS COMMAND... [-o FILE]
 import cli
+import exec
 import io
 import settings
 import sockets
 import system
 import tasks
 import ./fields { Dialect }
-import ./filters { Declared, FilterFailed, Interrupted }
+import ./filters { Declared, FilterFailed, Interrupted, Pool }
 import ./job { Job }
 import ./messages
 import ./records { Malformed }
 import ./selection { BadColumn, Choice, ShortRecord }
+import ./spool { Spool }
 
 // Sends chosen fields of a delimited table through filters, and stitches the answers back in.
 data Options {
@@ -74,10 +76,19 @@ fn job_for(options: Options) -> Job {
 // The output is opened first, so that a wrong name is noticed before the filters do their work. A
 // file is replaced only if the job succeeds.
 fn run(options: Options) {
-  io.save_or_print(options.output?.path(), publish => {
-    job_for(options).run(io.reader_or_stdin(options.file?.path()), publish)
+  // Not a byte is published, and no file is replaced, until every filter has ended well.
+  claim before publish(_, _) { Pool.finish returned _ }
+  claim before Stdout.write(_) { Pool.finish returned _ }
+  claim before Disk.publish(_, _, _) { Job.run returned _ }
+  claim if succeeds { Job.run returned _ }
+
+  io.save_or_print(options.output?.path(), add => {
+    job_for(options).run(io.reader_or_stdin(options.file?.path()), piece => publish(piece, add))
   })
 }
+
+// A claim can't name a closure's calls, so they all go through this.
+fn publish(piece: [u8], add: fn([u8]) fails io.Error) { add(piece) }
 
 fn report(exit_code: u8, message: Str) -> u8 {
   io.report(exit_code, "pipefield: {system.unquoted_line(message)}")
@@ -98,6 +109,9 @@ fn run_and_report(options: Options) -> u8 {
 
   0
 }
+
+// Files are written only by the all-or-nothing save, and by spools, whose files have no name.
+claim never uses files except [files.read, io.save_or_print, exec.start, Spool.add, Spool.next]
 
 fn main() -> u8 {
   options = cli.read<Options>("pipefield") catch e { return cli.report(e) }
