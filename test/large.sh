@@ -20,6 +20,16 @@ table Main - | "$PROGRAM" -o actual \
 table High / | cmp actual -
 test "$(wc -l < dates)" = 12
 
+# Without quotes, these answers are judged only beside their values, so the table is held back. It
+# comes out whole, or not at all if the very last answer is refused.
+seq 1000000 | sed 's/$/,b\r,c/' > returns
+"$PROGRAM" returns --no-quotes -f 2 cat | cmp returns -
+code=0
+"$PROGRAM" returns --no-quotes -f 2 'sed "\$s/b/B/"' > actual 2> err || code=$?
+test "$code" = 1
+test ! -s actual
+grep -q 'on its line 1000000,' err
+
 # One field of 50 MB.
 { printf 'a,"'; head -c 50000000 /dev/zero | tr '\0' x; printf '",b\n'; } > wide
 "$PROGRAM" wide -f 2 'tr x y' | tr y x | cmp wide -
