@@ -86,8 +86,6 @@ pub proof fn a_value_makes_one_line(value: [u8]) {
   spec line = line_for(value)
   claim line.find_where(byte => byte == '\n') == line.size - 1
   claim value_in(line) == value
-
-  round_trip(value)
 }
 
 spec fn escaped(value: [u8]) -> [u8] {

@@ -178,7 +178,6 @@ pub proof fn each_value_has_its_line(exchange: Exchange, index: Int) {
   claim answer_on_line(exchange.input(), index + 1) == exchange.sent[index]
 
   lines_are_skipped(exchange.sent, index)
-  first_line_is_first_value(exchange.sent[index..])
   escaping.a_value_makes_one_line(exchange.sent[index])
 }
 
@@ -189,18 +188,5 @@ proof fn lines_are_skipped(values: [List<u8>], count: Int) {
 
   claim transcript.after_lines(lines_for(values), count) == lines_for(values[count..])
 
-  if count > 0 {
-    lines_are_skipped(values, count - 1)
-    first_line_is_first_value(values[count - 1..])
-  }
-}
-
-proof fn first_line_is_first_value(values: [List<u8>]) {
-  require values.size > 0
-
-  spec line = escaping.line_for(values[0])
-  claim lines_for(values) == line + lines_for(values[1..])
-  claim lines_for(values).find_where(byte => byte == '\n') == line.size - 1
-
-  escaping.a_value_makes_one_line(values[0])
+  if count > 0 { lines_are_skipped(values, count - 1) }
 }

@@ -131,7 +131,6 @@ pub proof fn an_answer_stays_in_its_field(
   }
 
   if dialect.is_quoted(field) {
-    quotes_read_back(answer, field, 1)
     if text.starts_with(field) { quotes_close(answer, text, 1) }
   }
 }

@@ -94,18 +94,11 @@ proof fn fields_read_back(dialect: Dialect, spelled: [List<u8>], ending: [u8], r
 
   claim first_fields(dialect, joined(dialect, spelled) + ending + rest) == spelled
 
-  spec text = joined(dialect, spelled) + ending + rest
   if spelled.size == 1 {
-    prove text == spelled[0] + (ending + rest)
     fields.a_field_is_found(dialect, spelled[0], ending + rest)
-    prove dialect.field_end(text) == spelled[0].size
   } else {
     spec others = joined(dialect, spelled[1..]) + ending + rest
-    prove text == spelled[0] + ([dialect.delimiter] + others)
     fields.a_field_is_found(dialect, spelled[0], [dialect.delimiter] + others)
     fields_read_back(dialect, spelled[1..], ending, rest)
-    prove dialect.field_end(text) == spelled[0].size
-    prove text[spelled[0].size + 1..] == others
-    prove text[..spelled[0].size] == spelled[0]
   }
 }

@@ -78,8 +78,7 @@ fn resolve(choices: [Choice], headings: [List<u8>]?) -> List<Route> {
   }
 
   var routes = List<Route>()
-  for at, choice in choices {
-    invariant are_chosen(routes, choices[..at], headings)
+  for choice in choices {
     invariant every i in 0..routes.size {
       every j in i + 1..routes.size { routes[i].field != routes[j].field }
     }

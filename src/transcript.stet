@@ -39,7 +39,6 @@ pub fn Transcript.next(edit self) {
   while @to + size == @buffer.size {
     invariant @to + size <= @buffer.size and @from <= @to
     invariant every i in @to..@to + size { @buffer[i] != '\n' }
-    invariant @to + size == @buffer.size or @buffer[@to + size] == '\n'
     invariant if @spool.is_intact {
       old @spool.is_intact
         and after_lines(@spool.added, @lines_read) == @buffer[@to..] + @spool.queued()

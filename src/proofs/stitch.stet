@@ -75,8 +75,6 @@ proof fn changes_join_up(
   spec used = Int(routes.size > 0 and routes[0].field == index)
   records.fields_are_in_order(record)
   if used == 0 { splice_skips(record.bytes, span.from, span.to, changes) }
-  prove spliced(record.bytes, span.from, changes)
-    == after[index] + spliced(record.bytes, span.to, changes[used..])
   if index + 1 < record.fields.size {
     splice_skips(record.bytes, span.to, span.to + 1, changes[used..])
     changes_join_up(record, after, routes[used..], changes[used..], index + 1)
