@@ -8,6 +8,9 @@ SPEC.md is a brief. These are the choices that the owner is most likely to want 
 - **Is a record that lacks a chosen column an error?** Yes. Passing it through would let a wrong
   delimiter publish a table that no filter had touched.
 - **Does a filter that gives the right number of lines, but exits with an error, count?** No.
+- **With `--no-quotes`, may an empty answer turn a record's only field into an empty line?** Yes,
+  though that line is no record if the table is read again. It's the one exception to rule 4's
+  proof. Refusing it would fail any filter that blanks a line of plain text.
 
 ## Rules that must always hold
 1. Fields that I didn't select come out byte for byte as they went in.

@@ -37,22 +37,52 @@ In both directions, a backslash, line feed, carriage return, tab and NUL are spe
 The table, and each filter's unsent values and its answers, wait in queues that overflow to unnamed
 files in `$TMPDIR` (or /tmp). A table of 900 MB and ten million records took 8 s and 24 MB of memory.
 Two things always stay in memory: the record or answer in hand, at about six times its size, and a
-pure filter's distinct values and answers, at about 100 bytes for each short pair.
+pure filter's distinct values and answers, at about 100 bytes for each short pair. With `--no-quotes`,
+if an answer ends with a carriage return, the rebuilt table waits in such a queue too.
 
 ## What's proved, and what's only tested
-Each of these steps is proved for every input. The code that joins them is only tested.
-- The table is rebuilt, and the run succeeds, only after every filter has exited with 0 and its
-  count of lines equals its count of values. That nothing is written any other way is only tested.
-- Stitching a record replaces only chosen fields, and keeps every other byte. Finding the records
-  and their fields, and matching answers to them, is only tested.
-- An answer is written so that it reads back as exactly one field with the same value, so it can't
-  spill into its neighbors.
-- Any value is escaped as exactly one line, and that line reads back as the same value.
-- A value is queued for a pure filter only the first time, and for any other filter every time.
-  Delivering what's queued is only tested.
+The numbers are those of the rules in NOTES.md. Each step below is proved for every input, of the
+calls that return. src/grammar.stet has the plain reader that says what a table means.
 
-These are only tested:
-- There's no deadlock, with real filters that hold back a million records or answer before reading.
-- The output matches a simple model on generated tables.
-- After a kill, a power cut or a failing disk, the output file is the old one or the whole new one.
-- SIGTERM stops the filters and what they started, and leaves no file behind.
+Proved:
+- **Reading (1).** The records add up to the table, with no byte lost or repeated. Each record and
+  its fields are what the plain reader finds at that place, wherever the chunks of input ended. That
+  a well-formed table is never refused is only tested.
+- **Choosing (1).** A record's routes lead from just the chosen columns to their filters, each once,
+  from left to right. Turning the command line into choices is only tested, and so is that a good
+  choice is never refused.
+- **Stitching (1, 4, 5).** Wherever a rebuilt record stands in the table, it reads back as one
+  record, with each answer in its own field and every other byte as it was. An answer that equals
+  its value keeps its spelling, and stitching never refuses it. The one exception to reading back is
+  an empty answer for a record's only field with `--no-quotes`, which leaves an empty line.
+- **Asking (5, 6).** What's queued for a filter is exactly one line for each value, in order, and
+  that line reads back as the value. A pure filter's repeats are left out, and nothing else is.
+  Writing the queue to the filter's pipe is only tested.
+- **Answering (4).** A pure filter's answer to a value is taken from the line of its output that has
+  the number of the line where that value was sent. Any other filter's answers are its lines, in
+  order. That the check on arrival refuses just the bad answers is only tested.
+- **Queues (1, 4).** A queue gives back what it was given, in order, and all of it. This and
+  Answering hold if the disk gives back what was written to the queue's file.
+- **Publishing (2, 7).** No byte of the table is published, the `-o` file isn't replaced, and the run
+  doesn't succeed, until every filter has exited with 0 and its count of lines equals its count of
+  values. The `-o` file is replaced only after the whole job has succeeded. Apart from starting
+  filters, the program changes files only by that save and by its queues. Collecting the filters'
+  output and exit codes is only tested, and so is the program's own exit code.
+
+The proofs stop at the two loops in src/job.stet that join these steps. It's only tested that the
+second pass looks up the same values in the same order as the first asked them, and that it
+publishes each rebuilt record once.
+
+Checked at run time, with a panic if it fails: each answer that's looked up is there and is spelled
+well, and a pure filter was asked its value.
+
+Also only tested:
+- There's no deadlock (3), with real filters that hold back a million records or answer before
+  reading.
+- The output, or the refusal, matches a simple model on generated tables. They vary the header, the
+  delimiter, the quotes, the byte-order mark, the records' widths and the line endings.
+- Nothing is printed when stitching refuses an answer, even the last one.
+- After a kill, a power cut or a failing disk, the output file is the old one or the whole new
+  one (7).
+- SIGHUP, SIGINT, SIGQUIT, SIGTERM and SIGXCPU stop the filters and what they started, and leave no
+  file behind. A filter that ignores SIGTERM is killed when another has failed.
