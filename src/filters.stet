@@ -38,6 +38,9 @@ pub type Pool { filters: List<Filter>, processes: Children<Size>, has_all_values
 pub type Answers { filters: List<Filter> }
   claim every filter in @filters { filter.has_ended_well() }
 
+pub spec fn Pool.count(self) -> Int { @filters.size }
+pub spec fn Answers.count(self) -> Int { @filters.size }
+
 spec fn Filter.has_ended_well(self) -> Bool {
   @status is some(:exited(0)) and @exchange.tally.answers == @exchange.tally.values
 }

@@ -47,6 +47,9 @@ fn Job.ask_filters(
   edit waiting: Spool,
   edit pool: Pool,
 ) -> Answers {
+  // No filter is dropped on the way, so every one of them has ended well.
+  claim if succeeds { result.count() == (old pool).count() }
+
   var splitter = Splitter.new(@dialect)
   loop {
     chunk: List<u8>? = match pool.serve_during(() => read_chunk(edit input)) {
