@@ -1,0 +1,35 @@
+import clock { FakeRandom }
+import exec { FakeExec, FakeStreams, Script, Scripts }
+import system { FakeDisk, FakeEnv }
+
+with Exec, Scripts = FakeExec.new(),
+  Net = FakeStreams.new(),
+  Fs, Disk, FileInfo, FileControl = FakeDisk.new(),
+  Env = FakeEnv { vars: Map.of_pairs([("TMPDIR", ".")]), arguments: [] },
+  Random = FakeRandom.new()
+
+// Sends the table's first column to a filter that prints `output`. Returns the pieces that are
+// published, each of which was in memory all at once.
+fn pieces_for(table: Str, output: Str, is_pure: Bool, memory_bytes: Size) -> List<List<u8>> {
+  Exec.register("/bin/sh", Script { steps: [:read_to_end, :stdout(output)] })
+  io.save("table", table)
+  job = Job {
+    dialect: Dialect {},
+    has_header: false,
+    choices: [Choice { column: "1".bytes, filter: 0 }],
+    filters: [Declared { command: "filter", is_pure }],
+    memory_bytes,
+  }
+
+  var pieces = List<List<u8>>()
+  job.run(io.reader("table"), piece => pieces.push(piece))
+  pieces
+}
+
+test "answers that are much longer than their values don't pile up in memory" {
+  is_pure = each(false, true)
+  line = "{"x".repeat(99)}\n"
+  pieces = pieces_for("a\n".repeat(500), line.repeat(if is_pure { 1 } else { 500 }), is_pure, 1000)
+  expect pieces.join([]) == line.repeat(500).bytes
+  for piece in pieces { expect piece.size <= 1000 + line.size }
+}
