@@ -83,6 +83,9 @@ fn Job.rebuild(
   take answers: Answers,
   publish: fn([u8]) fails io.Error,
 ) {
+  // However long the answers are, the records that are done take no more memory than a queue may.
+  claim before stitch.put_record(done, _, _, _) { done.size <= @memory_bytes }
+
   // If an answer may yet be refused, the table is held back, so that half of it is never printed.
   // One that's like a byte-order mark needs no such care, since it's refused in the first record.
   is_held = answers.are_doubtful()
