@@ -88,30 +88,44 @@ fn Job.rebuild(
 
   // If an answer may yet be refused, the table is held back, so that half of it is never printed.
   // One that's like a byte-order mark needs no such care, since it's refused in the first record.
-  is_held = answers.are_doubtful()
-  var splitter = Splitter.new(@dialect), held = Spool.new(@memory_bytes), out = List<u8>()
+  var held: Spool? = if answers.are_doubtful() { Spool.new(@memory_bytes) } else { none }
+  var splitter = Splitter.new(@dialect), out = List<u8>()
   loop {
-    allow_interruption()
+    // Nothing is carried over from one chunk to the next.
+    invariant out.is_empty()
+
     chunk = waiting.next()
     splitter.add(chunk)
     while splitter.next() {
+      // The prover can find this by itself, but takes a minute.
+      invariant out.size <= @memory_bytes
+
       record = splitter.record()
       routes = selection.routes_of(record)
       given = routes.map(route => answers.answer_to(route.filter, record.value(route.field)))
       stitch.put_record(edit out, record, routes, given) catch unwritable {
         fail answers.refusal(unwritable.filter, unwritable.bad)
       }
+
+      if out.size > @memory_bytes { pass_on(edit out, edit held, publish) }
     }
 
-    if is_held { held.add(out) } else { publish(out) }
-    out.clear()
+    pass_on(edit out, edit held, publish)
     if chunk is none { break }
   }
 
-  while held.next() is some(piece) {
+  edit table = held else return
+  while table.next() is some(piece) {
     allow_interruption()
     publish(piece)
   }
+}
+
+// Empties `out` into the spool that holds the table back, or publishes it if there's none.
+fn pass_on(edit out: List<u8>, edit held: Spool?, publish: fn([u8]) fails io.Error) {
+  allow_interruption()
+  if edit held is some(table) { table.add(out) } else { publish(out) }
+  out.clear()
 }
 
 fn allow_interruption() {
