@@ -102,3 +102,20 @@ test -e warned
 for process in $(cat pid); do test ! -e "/proc/$process"; done
 test "$(ls -A quiet)" = table
 test "$(cat quiet/table)" = old
+
+# A filter gets time to clean up even if values are still waiting for it, and even if it's in a
+# pipeline, whose shell ends at once. That goes for another filter's fault and for a signal.
+sed 's/.*/&,&/' numbers > pairs
+echo 'trap "sleep 0.1; rm scratch" TERM; sleep 600 & touch scratch; wait' > tidy
+for filter in '. ./tidy' 'sh tidy | cat'; do
+  expect_exit 1 "$PROGRAM" pairs -f 1 "$filter" \
+    -f 2 'cat; until test -e scratch; do sleep 0.1; done; exit 5'
+  test ! -e scratch || { echo "'$filter' couldn't clean up after a fault"; exit 1; }
+
+  "$PROGRAM" pairs -f 1 "$filter" -f 2 'cat; touch all-read' &
+  eventually test -e scratch -a -e all-read
+  kill $!
+  expect_exit 143 wait $!
+  test ! -e scratch || { echo "'$filter' couldn't clean up after a signal"; exit 1; }
+  rm all-read
+done
