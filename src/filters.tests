@@ -11,6 +11,7 @@ fn shell() -> FakeExec {
     ("fails", Script { steps: [:read_to_end, :stdout("1\n2\n")], code: 3 }),
     ("endless", Script { steps: [:stdout("1\n2\n3\n"), :sleep(1000h)] }),
     ("stuck", Script { steps: [:sleep(1000h)] }),
+    ("stubborn", Script { steps: [:sleep(1000h)], ignores_signals: true }),
   ] {
     fake.register("/bin/sh", script, [command])
   }
@@ -76,4 +77,22 @@ test "one filter's fault is reported without waiting for the others" {
   }
 
   panic("the fault was missed")
+}
+
+test "whatever a filter is doing when it's stopped, it's warned, and killed only after its grace" {
+  command = each("late", "early", "endless", "stuck", "stubborn")
+  value = "v".repeat(each(1, 1_000_000))
+  var pool = pool_of([command, command], [value, value])
+  for _ in 0..each(0, 3) { _ = pool.serve_during(() => tasks.sleep(1s)) }
+
+  // After a signal, it's a canceled task that stops the filters.
+  start = Clock.monotonic()
+  tasks.limit_waits(each(0s, 1h), () => pool.stop())
+  taken = Clock.monotonic() - start
+
+  // SIGCONT lets a filter that is suspended act on the warning.
+  expect Exec.signals.first_items(4) == [:term, :cont, :term, :cont]
+  expect Exec.signals.count(signal => signal == :term) == 2
+  expect pool.processes.is_empty()
+  expect if command == "stubborn" { 1s <= taken < 1.5s } else { taken < 0.5s }
 }
