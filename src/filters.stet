@@ -61,7 +61,7 @@ pub fn Pool.start(declared: [Declared], dialect: Dialect, memory_bytes: Size) ->
   for index, filter in declared {
     Declared { command, is_pure } = filter
     started = exec.start(exec.any_program("/bin/sh", ["-c", command]), options)
-    is_new = pool.processes.add(index, started, stop: exec.StopOptions { grace })
+    is_new = pool.processes.add(index, started)
     if not is_new { panic("each filter has its own index") }
     pool.filters.push(Filter { command, exchange: Exchange.new(dialect, is_pure, memory_bytes) })
   }
@@ -94,8 +94,27 @@ pub fn Pool.finish(edit self) -> Answers {
   Answers { filters: replace(edit @filters, []) }
 }
 
-// Sends SIGTERM to the filters that are still running, and waits until they're gone.
-pub fn Pool.stop(edit self) { @processes.stop_all() }
+// Sends SIGTERM to the filters that are still running, and kills those that outlast their grace.
+// `stop_all` can't be left to do both, since it gives no grace to a child that has input queued.
+pub fn Pool.stop(edit self) {
+  for index in 0..@filters.size {
+    child = @processes.child(index) else continue
+
+    // SIGCONT wakes one that's suspended. One that can't be signaled is left to `stop_all`.
+    _ = Exec.signal(child, :term, group: true)
+    _ = Exec.signal(child, :cont, group: true)
+  }
+
+  tasks.uncanceled(
+    grace,
+    () => while not (@processes.is_empty() or tasks.is_canceled()) {
+      @processes.wait()
+      _ = @processes.next()
+    },
+  )
+
+  @processes.stop_all()
+}
 
 // Call this for each value in the order of the calls of `Pool.ask`.
 pub fn Answers.answer_to(edit self, filter: Size, value: [u8]) -> Answer {
