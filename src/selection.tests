@@ -37,3 +37,8 @@ test "a column has to be named clearly, and only once" {
   expect routes_in("a,a\n", ["a"], true) fails BadColumn { mistake: :ambiguous_name, .. }
   expect routes_in("a,b\n", ["b", "2"], true) fails BadColumn { mistake: :chosen_twice, .. }
 }
+
+test "a number is never taken for a heading" {
+  number = each("0", "00", "2027", "72057594037927938", "99999999999999999999")
+  expect routes_in("id,{number}\na,b\n", [number], true) fails BadColumn { .. }
+}
