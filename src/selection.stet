@@ -134,8 +134,8 @@ spec fn is_route_for(choice: Choice, route: Route, headings: [List<u8>]?) -> Boo
 }
 
 spec fn is_name_of(column: [u8], field: Int, headings: [List<u8>]?) -> Bool {
-  if column.parse_digits(10) is some(number) and 0 <= number - 1 <= 1 << 56 {
-    return field == number - 1
+  if column.size > 0 and every byte in column { '0' <= byte <= '9' } {
+    return column.parse_digits(10) == field + 1
   }
 
   headings is some(all)
