@@ -9,6 +9,7 @@ pub data Route { field: Size, filter: Size }
 
 pub table Mistake | message: Str {
   not_a_number    | "isn't a number from 1 up (to use names, pass --header)"
+  out_of_range    | "is out of range (a number is a position, counting from 1)"
   unknown_name    | "isn't in the header"
   ambiguous_name  | "is in the header more than once"
   chosen_twice    | "is chosen more than once"
@@ -102,8 +103,10 @@ fn resolve(choices: [Choice], headings: [List<u8>]?) -> List<Route> {
 fn find_field(column: [u8], headings: [List<u8>]?) -> Size {
   claim if succeeds { is_name_of(column, result, headings) }
 
-  if column.parse_digits(10) is some(number) and Size.of(number - 1) is some(field) {
-    if headings is some(all) and field >= all.size { fail Mistake.unknown_name }
+  if not column.is_empty() and column.all(byte => byte.is_digit()) {
+    number = column.parse_digits(10) else fail Mistake.out_of_range
+    field = Size.of(number - 1) else fail Mistake.out_of_range
+    if headings is some(all) and field >= all.size { fail Mistake.out_of_range }
     return field
   }
 

@@ -28,17 +28,22 @@ test "a record that lacks a chosen column is refused" {
 }
 
 test "a column has to be named clearly, and only once" {
-  expect routes_in("", [each("0", "", "-1", "id", "99999999999999999999")]) fails BadColumn {
-    mistake: :not_a_number,
+  expect routes_in("", [each("", "-1", "id")]) fails BadColumn { mistake: :not_a_number, .. }
+  expect routes_in("", [each("0", "99999999999999999999")]) fails BadColumn {
+    mistake: :out_of_range,
     ..,
   }
 
-  expect routes_in("a,b\n", [each("c", "3")], true) fails BadColumn { mistake: :unknown_name, .. }
+  expect routes_in("a,b\n", ["3"], true) fails BadColumn { mistake: :out_of_range, .. }
+  expect routes_in("a,b\n", ["c"], true) fails BadColumn { mistake: :unknown_name, .. }
   expect routes_in("a,a\n", ["a"], true) fails BadColumn { mistake: :ambiguous_name, .. }
   expect routes_in("a,b\n", ["b", "2"], true) fails BadColumn { mistake: :chosen_twice, .. }
 }
 
 test "a number is never taken for a heading" {
   number = each("0", "00", "2027", "72057594037927938", "99999999999999999999")
-  expect routes_in("id,{number}\na,b\n", [number], true) fails BadColumn { .. }
+  expect routes_in("id,{number}\na,b\n", [number], true) fails BadColumn {
+    mistake: :out_of_range,
+    ..,
+  }
 }
