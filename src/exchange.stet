@@ -138,19 +138,7 @@ fn Exchange.check_lines(edit self, take chunk: List<u8>, has_ended: Bool) {
 
 // Once all the answers have arrived, call this for each value in the order of the calls of `ask`.
 pub fn Exchange.answer_to(edit self, value: [u8]) -> Answer {
-  // A pure filter's answer is on the line where that value was sent. Any other's come in order.
-  claim if succeeds {
-    if @is_pure {
-      @sent.get(result.line - 1) == value
-    } else {
-      result.line == old @answers.lines_read + 1 and @answers.lines_read == result.line
-    }
-  }
-
-  claim if succeeds and @answers.spool.is_intact {
-    result.value == answer_on_line(@output(), result.line)
-  }
-
+  claim if succeeds { @has_answered(old self, value, result) }
   claim @sent == old @sent and @output() == (old self).output() and @is_pure == old @is_pure
 
   if not @is_pure {
@@ -161,6 +149,18 @@ pub fn Exchange.answer_to(edit self, value: [u8]) -> Answer {
   position = @distinct_values.position(value) else panic("the value was asked")
   if position == @distinct_answers.size { @distinct_answers.push(next_answer(edit @answers)) }
   Answer { line: position + 1, value: @distinct_answers[position] }
+}
+
+// A pure filter's answer is on the line where that value was sent. Any other's come in order.
+pub spec fn Exchange.has_answered(self, before: Exchange, value: [u8], answer: Answer) -> Bool {
+  has_right_line = if @is_pure {
+    @sent.get(answer.line - 1) == value
+  } else {
+    answer.line == before.answers.lines_read + 1 and @answers.lines_read == answer.line
+  }
+
+  has_right_line
+    and (not @answers.spool.is_intact or answer.value == answer_on_line(@output(), answer.line))
 }
 
 fn next_answer(edit answers: Transcript) -> List<u8> {

@@ -69,7 +69,17 @@ pub fn Pool.start(declared: [Declared], dialect: Dialect, memory_bytes: Size) ->
   pool
 }
 
-pub fn Pool.ask(edit self, filter: Size, value: [u8]) { @filters[filter].exchange.ask(value) }
+pub fn Pool.ask(edit self, filter: Size, value: [u8]) {
+  // This filter is sent this value, unless it's spared a repeat, and no other is sent anything.
+  spec asked = old @filters[filter].exchange
+  claim @filters[filter].exchange.sent
+    == if asked.is_pure and asked.sent.has(value) { asked.sent } else { asked.sent + [value] }
+  claim @filters.size == old @filters.size and every other in 0..@filters.size {
+    other == filter or identical(@filters[other], (old @filters)[other])
+  }
+
+  @filters[filter].exchange.ask(value)
+}
 
 // Serves the filters during `wait`, which is canceled if one of them needs attention first.
 pub fn Pool.serve_during<R, E>(edit self, wait: fn() -> R fails E) -> R {
@@ -118,6 +128,15 @@ pub fn Pool.stop(edit self) {
 
 // Call this for each value in the order of the calls of `Pool.ask`.
 pub fn Answers.answer_to(edit self, filter: Size, value: [u8]) -> Answer {
+  // The answer is this filter's, and no other filter's answers are used up.
+  claim if succeeds {
+    @filters[filter].exchange.has_answered(old @filters[filter].exchange, value, result)
+  }
+
+  claim @filters.size == old @filters.size and every other in 0..@filters.size {
+    other == filter or identical(@filters[other], (old @filters)[other])
+  }
+
   @filters[filter].exchange.answer_to(value)
 }
 
