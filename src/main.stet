@@ -113,6 +113,9 @@ fn run_and_report(options: Options) -> u8 {
 // Files are written only by the all-or-nothing save, and by spools, whose files have no name.
 claim never uses files except [files.read, io.save_or_print, exec.start, Spool.add, Spool.next]
 
+// Apart from the help, nothing is printed but the table.
+claim never uses Stdout except [io.save_or_print, cli.read, cli.report]
+
 fn main() -> u8 {
   options = cli.read<Options>("pipefield") catch e { return cli.report(e) }
 
