@@ -123,8 +123,12 @@ test "without quotes, a new answer can't end with a carriage return, however lat
     with scenarios {
   with_tool(() => {
     table = "a,b\r,{"c".repeat(1000)}\n".repeat(300) + "a,b!\n"
-    for (option, line) in [("-f", 301), ("-p", 2)] {
-      expect run_command("--no-quotes --buffer 1K -f 1 cat {option} 2 carriage", table) == refused(
+    for (options, line) in [
+      ("-f 1 cat -f 2 carriage", 301),
+      ("-f 2 carriage -f 1 cat", 301),
+      ("-f 1 cat -p 2 carriage", 2),
+    ] {
+      expect run_command("--no-quotes --buffer 1K {options}", table) == refused(
         1,
         "filter 'carriage' gave an answer, on its line {line}, that has the delimiter or a line "
           + "break, which needs quotes",
