@@ -9,8 +9,24 @@ SPEC.md is a brief. These are the choices that the owner is most likely to want 
   delimiter publish a table that no filter had touched.
 - **Does a filter that gives the right number of lines, but exits with an error, count?** No.
 - **With `--no-quotes`, may an empty answer turn a record's only field into an empty line?** Yes,
-  though that line is no record if the table is read again. It's the one exception to rule 4's
-  proof. Refusing it would fail any filter that blanks a line of plain text.
+  though that line is no record if the table is read again, and a last line that had no ending is
+  gone altogether. It's the one exception to rule 4's proof. Refusing it would fail any filter that
+  blanks a line of plain text.
+- **Should a symbolic link that leads out of /tmp or `$TMPDIR` be followed?** It isn't, on the way
+  to the table, the `-o` file or `$TMPDIR` itself, since anyone could have planted it. That also
+  refuses a user's own link in a scratch folder. Following them takes `may read anything` and
+  `may edit anything` in package.stet.
+- **Should SIGUSR1, SIGALRM and the like clean up as SIGTERM does?** They don't. They could be
+  caught, but would then also stop a run that was started with them ignored.
+- **Should a record or an answer have a largest size?** Neither has. So a quote that's never closed
+  takes the rest of the table into memory before it's reported, and a filter that never ends its
+  line can use all of the memory. A limit would refuse some valid tables.
+- **Should a filter get the program's other descriptors?** It gets only its three streams, so
+  `3>log` on the program's command line doesn't reach it, as it would under a shell.
+- **Is an empty name a column?** With `--header` it chooses an empty heading, so a stray comma, as
+  in `-f city,`, can choose one by accident. Refusing it would leave that column only its number.
+- **Is a table with no records an error?** No, it's published as it came. With `--header`, that
+  includes one whose lines end with CR alone, since it's all one heading line.
 
 ## Rules that must always hold
 1. Fields that I didn't select come out byte for byte as they went in.
@@ -31,6 +47,7 @@ Tables
 - Records may have different numbers of fields, as long as each has the chosen columns.
 - A number always means a column's position. Choose a column by number if its heading is a number,
   has a comma or is repeated. No column may be chosen twice.
+- A file that's cut short while it's being read is an error.
 
 Answers
 - A filter with several columns gets each record's values from left to right.
@@ -39,8 +56,8 @@ Answers
   or if it has to be.
 - An answer that would begin the table with a byte-order mark is quoted. With `--no-quotes` it's
   refused.
-- An empty answer for a record's only field is written as `""`. With `--no-quotes` it leaves an
-  empty line.
+- An empty answer for a record's only field is written as `""`. With `--no-quotes` it leaves only
+  the line's ending.
 - With `--no-quotes`, an answer that differs from its value is refused if it has the delimiter or a
   line feed, or ends with a carriage return.
 
@@ -53,7 +70,9 @@ Filters
 
 Publishing
 - Standard output gets nothing until all the answers are counted and none can be refused. A signal
-  or an I/O error after that can still cut it short.
+  or an I/O error after that can still cut it short. If its reader closes it, the program says so
+  and ends by SIGPIPE. If its reader has stalled, a signal takes three seconds to end the program.
 - SIGHUP, SIGINT, SIGQUIT, SIGTERM and SIGXCPU stop the filters and remove the unfinished output.
   Any other signal that kills the program, such as SIGKILL or SIGUSR1, can leave a hidden,
-  unfinished file beside the `-o` file. So can a power cut, or running out of memory.
+  unfinished file beside the `-o` file. So can a power cut, or running out of memory. The next run
+  that publishes to that file removes it.

@@ -36,9 +36,10 @@ In both directions, a backslash, line feed, carriage return, tab and NUL are spe
 ## Memory and disk
 The table, and each filter's unsent values and its answers, wait in queues that overflow to unnamed
 files in `$TMPDIR` (or /tmp). A table of 900 MB and ten million records took 8 s and 24 MB of memory.
-Two things always stay in memory: the record or answer in hand, at about six times its size, and a
-pure filter's distinct values and answers, at about 100 bytes for each short pair. With `--no-quotes`,
-if an answer ends with a carriage return, the rebuilt table waits in such a queue too.
+With `--no-quotes`, if an answer ends with a carriage return, the rebuilt table waits in such a queue
+too. Two things always stay in memory:
+- the record or answer in hand, at six to nine times its size, and 16 bytes for each field
+- a pure filter's distinct values and answers, at about 100 bytes for each short pair
 
 ## What's proved, and what's only tested
 The numbers are those of the rules in NOTES.md. Each step below is proved for every input, of the
@@ -49,12 +50,14 @@ Proved:
   its fields are what the plain reader finds at that place, wherever the chunks of input ended. That
   a well-formed table is never refused is only tested.
 - **Choosing (1).** A record's routes lead from just the chosen columns to their filters, each once,
-  from left to right. Turning the command line into choices is only tested, and so is that a good
-  choice is never refused.
+  from left to right. A number is never taken for a heading. Turning the command line into choices
+  is only tested, and so is that a good choice is never refused.
 - **Stitching (1, 4, 5).** Wherever a rebuilt record stands in the table, it reads back as one
   record, with each answer in its own field and every other byte as it was. An answer that equals
   its value keeps its spelling, and stitching never refuses it. The one exception to reading back is
-  an empty answer for a record's only field with `--no-quotes`, which leaves an empty line.
+  an empty answer for a record's only field with `--no-quotes`, which leaves only the line's ending.
+  However long the answers are, no more than `--buffer` bytes of rebuilt records are waiting to be
+  passed on when the next is stitched.
 - **Asking (5, 6).** What's queued for a filter is exactly one line for each value, in order, and
   that line reads back as the value. A pure filter's repeats are left out, and nothing else is.
   Writing the queue to the filter's pipe is only tested.
@@ -85,4 +88,5 @@ Also only tested:
 - After a kill, a power cut or a failing disk, the output file is the old one or the whole new
   one (7).
 - SIGHUP, SIGINT, SIGQUIT, SIGTERM and SIGXCPU stop the filters and what they started, and leave no
-  file behind. A filter that ignores SIGTERM is killed when another has failed.
+  file behind. A filter that's stopped gets SIGTERM and a second to clean up, however far behind it
+  is with its values, and is killed if it carries on.
