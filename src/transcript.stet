@@ -38,6 +38,8 @@ pub fn Transcript.next(edit self) {
   var size = @buffer[@to..].find_or_end('\n')
   while @to + size == @buffer.size {
     invariant @to + size <= @buffer.size and @from <= @to
+
+    // The line hasn't ended in the bytes that were searched.
     invariant every i in @to..@to + size { @buffer[i] != '\n' }
     invariant if @spool.is_intact {
       old @spool.is_intact
@@ -52,6 +54,7 @@ pub fn Transcript.next(edit self) {
     size += chunk.find_or_end('\n')
   }
 
+  // So the buffer now holds the whole of the next line.
   prove if @spool.is_intact {
     first_line_size(after_lines(@spool.added, @lines_read)) == min(size + 1, @buffer.size - @to)
   }
