@@ -94,6 +94,43 @@ test "a wrong command line, table or file has its own message" with scenarios {
   })
 }
 
+fn refused_for_carriage_return(line: Int) -> CommandResult {
+  refused(
+    2,
+    "line {line}: the table's only record has a carriage return outside quotes "
+      + "(lines have to end with LF or CR LF)",
+  )
+}
+
+test "a table whose lines end with CR alone is refused, even if it lacks a chosen column"
+    with scenarios {
+  mac = "id,email,city\r1,ann@x.org,Leeds\r2,bo@x.org,York\r"
+  with_tool(() => {
+    for options in ["-H -p email", "-p 2", "-H -f city", "-H -f 9", "-f 9"] {
+      for output in ["", "-o out", "-o new"] {
+        expect run_command("{options} upper {output}", mac) == refused_for_carriage_return(1)
+      }
+    }
+
+    expect read_file("out") == "old" and read_file("new") is none
+    expect run_command("--no-quotes -d tab -f 2 upper", "1\tann@x.org\tLeeds\r2\tbo@x.org\tYork")
+      == refused_for_carriage_return(1)
+
+    // An empty line isn't the first record.
+    expect run_command("-H -p email upper", "\n\r\n{mac}") == refused_for_carriage_return(3)
+  })
+}
+
+test "in any other table, a carriage return by itself is data" with scenarios {
+  with_tool(() => {
+    expect run_command("-f 2 upper", "a\rb,x\nc\rd,y") == printed("a\rb,X\nc\rd,Y")
+    expect run_command("-f 2 upper", "\"a\rb\",x") == printed("\"a\rb\",X")
+    expect run_command("-H -f 2 upper", "a,b\n\nc\rd,y") == printed("a,b\n\nc\rd,Y")
+    expect run_command("-f 1 carriage", "a!b") == printed("\"a\rb\"")
+    expect run_command("--no-quotes -f 1 carriage", "a!b") == printed("a\rb")
+  })
+}
+
 test "the delimiter and the quotes can be chosen" with scenarios {
   with_tool(() => {
     expect run_command("-d ';' -f 2 upper", "a,b;\"c;d\";e\n") == printed("a,b;\"C;D\";e\n")
