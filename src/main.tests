@@ -302,7 +302,7 @@ type Trial {
 data Written { spelling: Text, value: Text }
 data Line { fields: List<Written>, ending: Text }
 
-type Refusal = short_record | unwritable
+type Refusal = carriage_return | short_record | unwritable
 
 fn Trial.arguments(self) -> Text {
   var arguments = "{@separator.option}"
@@ -367,7 +367,20 @@ fn Trial.input(self) -> Text {
   @preamble() + lines.join("")
 }
 
+// The first record has no line ending, and has a carriage return outside quotes.
+fn Trial.seems_to_end_lines_with_cr(self) -> Bool {
+  if @has_header { return false }  // The header has an ending.
+
+  lines = @lines()
+  first = lines.first_where(line => line.fields.size > 0) else return false
+  first.ending == "" and first.fields.any(field => {
+    field.spelling.contains("\r") and not (@has_quotes and field.spelling.starts_with("\""))
+  })
+}
+
 fn Trial.output(self) -> Text {
+  if @seems_to_end_lines_with_cr() { fail Refusal.carriage_return }
+
   lines = @lines()
   if lines.any(line => 0 < line.fields.size < @needed_width()) { fail Refusal.short_record }
 
@@ -423,7 +436,7 @@ fn Trial.check(self, buffer: u8) {
 
   outcome = run_command("--buffer {buffer} {@arguments()}", @input())
   expected = @output() catch refusal {
-    expect outcome.exit_code == if refusal == :short_record { 2 } else { 1 }
+    expect outcome.exit_code == if refusal == :unwritable { 1 } else { 2 }
     expect outcome.stdout == ""
     return
   }
@@ -433,6 +446,16 @@ fn Trial.check(self, buffer: u8) {
 
 test "the whole program matches a simple model" (trial: Trial, buffer: u8) with scenarios {
   with_tool(() => trial.check(buffer))
+}
+
+test "no table is published once all of its lines end with CR alone" (trial: Trial) with scenarios {
+  if trial.needed_width() == 0 { return }
+
+  table = "{trial.input()}\n".replace("\r\n", "\n").replace("\n", "\r")
+  with_tool(() => {
+    outcome = run_command(trial.arguments(), table)
+    expect outcome.exit_code == 2 and outcome.stdout == ""
+  })
 }
 
 // Generated tables seldom have one field, where both ends of the table and of the line meet.

@@ -66,6 +66,9 @@ pub type Splitter {
   }
   claim (@line == 1) == (@found.size == @to - @from) or (@has_ended and @from == @pending.size)
 
+  // A table whose lines all end with CR alone is never read to its end.
+  claim @found.has('\n') or @found.last() != '\r'
+
 pub fn Splitter.new(dialect: Dialect) -> Splitter {
   claim result.received.is_empty() and result.found.is_empty()
 
