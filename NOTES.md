@@ -25,8 +25,7 @@ SPEC.md is a brief. These are the choices that the owner is most likely to want 
   `3>log` on the program's command line doesn't reach it, as it would under a shell.
 - **Is an empty name a column?** With `--header` it chooses an empty heading, so a stray comma, as
   in `-f city,`, can choose one by accident. Refusing it would leave that column only its number.
-- **Is a table with no records an error?** No, it's published as it came. With `--header`, that
-  includes one whose lines end with CR alone, since it's all one heading line.
+- **Is a table with no records an error?** No, it's published as it came.
 
 ## Rules that must always hold
 1. Fields that I didn't select come out byte for byte as they went in.
@@ -37,10 +36,12 @@ SPEC.md is a brief. These are the choices that the owner is most likely to want 
 6. A filter that I declared to depend on the value alone gets each value once. Any other filter
    gets every value.
 7. My output file is the old one or the whole new table, never a part.
+8. A table whose lines all end with CR alone, with no line feed in it, is never published.
 
 ## Other rules
 Tables
-- Lines end with LF or CR LF, and the last needs neither. A CR by itself is data.
+- A table that breaks README.md's rule on line endings is told so before it's told that it lacks a
+  chosen column. If its quotes are wrong too, it's told that instead.
 - An empty line isn't a record, and passes through. So does a byte-order mark at the start.
 - A quote is special only at the start of a field. One that's never closed, or text after a closing
   quote, is an error in any column.
@@ -59,7 +60,8 @@ Answers
 - An empty answer for a record's only field is written as `""`. With `--no-quotes` it leaves only
   the line's ending.
 - With `--no-quotes`, an answer that differs from its value is refused if it has the delimiter or a
-  line feed, or ends with a carriage return.
+  line feed, or ends with a carriage return. One inside it is written, even in a first record with
+  no line ending, where it makes a table that would be refused if it were read again.
 
 Filters
 - Every filter is started, even for an empty table. There's no time limit. Its standard error is

@@ -26,6 +26,17 @@ answers back in. Everything else comes out byte for byte. It's for Linux.
 The exit code is 0 if the table was published, 1 if a filter was at fault, 2 for a wrong command
 line or a malformed table, and 3 if a file couldn't be read or written.
 
+## Line endings
+Lines have to end with LF or CR LF, though the last needs neither. A table whose lines end with CR
+alone, as "CSV (Macintosh)" has them, is refused. The rule is that a table is malformed if its first
+record, header or not, has no line ending and holds a carriage return outside quotes. With
+`--no-quotes`, every carriage return is outside quotes.
+
+So such a table **isn't noticed if it has a line feed outside quotes**, even just one at its very
+end, unless that only ends an empty line before the first record. A quote right after a carriage
+return doesn't open a field, so a line feed in a later line's first cell is outside quotes too. In
+every other table, a carriage return by itself is data.
+
 ## Writing a filter
 A filter reads one value on each line, without its quotes. It has to write one line for each, in
 the same order, and exit with 0. It may answer at once or hold everything until its input ends.
@@ -48,7 +59,10 @@ calls that return. src/grammar.stet has the plain reader that says what a table 
 Proved:
 - **Reading (1).** The records add up to the table, with no byte lost or repeated. Each record and
   its fields are what the plain reader finds at that place, wherever the chunks of input ended. That
-  a well-formed table is never refused is only tested.
+  a well-formed table is never refused for its quotes is only tested.
+- **Line endings (8).** A table that ends with a carriage return and has no line feed is never read
+  to its end. The rule under "Line endings" refuses every table that it describes, unless its quotes
+  are refused first, and no other. The exit code and the message are only tested.
 - **Choosing (1).** A record's routes lead from just the chosen columns to their filters, each once,
   from left to right. A number is never taken for a heading. Turning the command line into choices
   is only tested, and so is that a good choice is never refused.
@@ -56,6 +70,7 @@ Proved:
   record, with each answer in its own field and every other byte as it was. An answer that equals
   its value keeps its spelling, and stitching never refuses it. The one exception to reading back is
   an empty answer for a record's only field with `--no-quotes`, which leaves only the line's ending.
+  It's the plain reader that reads it back, and that doesn't apply the rule under "Line endings".
   However long the answers are, no more than `--buffer` bytes of rebuilt records are waiting to be
   passed on when the next is stitched.
 - **Asking (5, 6).** What's queued for a filter is exactly one line for each value, in order, and
@@ -74,7 +89,7 @@ Proved:
 
 The proofs stop at the two loops in src/job.stet that join these steps. It's only tested that the
 second pass looks up the same values in the same order as the first asked them, and that it
-publishes each rebuilt record once.
+publishes each rebuilt record once. So is that a table that can't be read to its end fails the run.
 
 Checked at run time, with a panic if it fails: each answer that's looked up is there and is spelled
 well, and a pure filter was asked its value.

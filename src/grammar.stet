@@ -40,6 +40,21 @@ pub spec fn begins_with_mark(text: [u8]) -> Bool {
   text.size >= 3 and text[0] == 0xef and text[1] == 0xbb and text[2] == 0xbf
 }
 
+// Whether the start of a table has nothing but empty lines, after any byte-order mark.
+pub spec fn has_no_record(text: [u8]) -> Bool {
+  start = if begins_with_mark(text) { byte_order_mark.size } else { 0 }
+  every at in start..text.size {
+    text[at] == '\n' or (text[at] == '\r' and text.get(at + 1) == '\n')
+  }
+}
+
+// A table is malformed if its first record is like this.
+pub spec fn Row.is_unended_with_cr(self, dialect: Dialect) -> Bool {
+  @ending.is_empty() and any field in @fields {
+    field.has('\r') and not (dialect.has_quotes and field.first() == '"')
+  }
+}
+
 // Whether the row can stand in a table, at its start if `is_first`.
 pub spec fn Row.is_valid(self, dialect: Dialect, is_first: Bool) -> Bool {
   has_right_mark = if @mark.is_empty() {

@@ -148,7 +148,7 @@ test "the delimiter and the quotes can be chosen" with scenarios {
 
 test "without quotes, a value that ends with a carriage return can be given back" with scenarios {
   with_tool(
-    () => for table in ["a,b\r,c\n", "a,b\r\r\n", "a,b\r", "a,\r,\na,\r,\na,b\n"] {
+    () => for table in ["a,b\r,c\n", "a,b\r\r\n", "a,b\na,b\r", "a,\r,\na,\r,\na,b\n"] {
       for options in ["-f 2 cat", "-p 2 cat --buffer 1"] {
         expect run_command("--no-quotes {options}", table) == printed(table)
       }

@@ -36,6 +36,9 @@ pub spec fn Record.value_at(self, index: Int) -> [u8] {
 pub table Damage   | message: Str {
   unclosed_quote   | "a quote is never closed"
   text_after_quote | "there's text after a closing quote"
+  carriage_return
+    | "the table's only record has a carriage return outside quotes "
+      + "(lines have to end with LF or CR LF)"
 }
 
 pub data Malformed { line: Int, damage: Damage }
@@ -49,6 +52,7 @@ pub type Splitter {
   spans: List<Span> = [],
   line: Int = 1,
   scan_at_size: Int = 0,
+  is_past_first_record: Bool = false,  // An empty line doesn't count.
   pub readonly has_ended: Bool = false,
   // All of the chunks so far, and all of the records that were found in them.
   pub readonly received: ProofOnly<List<u8>> = proof_only([]),
@@ -65,6 +69,9 @@ pub type Splitter {
     @pending[@to - 1] == '\n' or (@has_ended and @to == @pending.size)
   }
   claim (@line == 1) == (@found.size == @to - @from) or (@has_ended and @from == @pending.size)
+
+  claim @found.is_empty() or @found.last() == '\n' or (@has_ended and @to == @pending.size)
+  claim @is_past_first_record == not grammar.has_no_record(@found)
 
   // A table whose lines all end with CR alone is never read to its end.
   claim @found.has('\n') or @found.last() != '\r'
@@ -110,6 +117,18 @@ pub fn Splitter.next(edit self) -> Bool {
     a_record_is_read_as_its_row(@record(), @pending[@to..] + to_come)
   }
 
+  // A carriage return is refused in just the tables whose first record has it outside quotes, and
+  // has no line ending.
+  spec is_first_record = grammar.has_no_record(old @found)
+  claim if succeeds and result and is_first_record {
+    not @record().row().is_unended_with_cr(@dialect)
+  }
+
+  claim if fails Malformed { damage: :carriage_return, .. } {
+    row = grammar.first_row(@dialect, @received[(old @found).size..], (old @found).is_empty())
+    @has_ended and is_first_record and row.is_unended_with_cr(@dialect)
+  }
+
   @leave_record()
   rest = @pending[@to..]
   if rest.is_empty() or (rest.size < @scan_at_size and not @has_ended) { return false }
@@ -122,6 +141,17 @@ pub fn Splitter.next(edit self) -> Bool {
   size = scanned else {
     @scan_at_size = if rest.size < short_record_bytes { 0 } else { 2 * rest.size }
     return false
+  }
+
+  record = Record { dialect: @dialect, bytes: rest[..size], fields: @spans, line: @line }
+  proof an_empty_line_is_no_record(@found, record)
+  if not @is_past_first_record and not record.fields.is_empty() {
+    if record.seems_to_end_lines_with_cr() {
+      proof a_record_is_read_as_its_row(record, [])
+      fail Malformed { line: @line, damage: :carriage_return }
+    }
+
+    @is_past_first_record = true
   }
 
   @scan_at_size = 0
@@ -186,6 +216,16 @@ fn scan(
 
     from = to + 1
   }
+}
+
+// If a table's lines end with CR alone, all of it is found as one record that has no line ending.
+fn Record.seems_to_end_lines_with_cr(self) -> Bool {
+  claim result == @row().is_unended_with_cr(@dialect)
+
+  @bytes.last() != '\n' and @fields.any(span => {
+    field = @bytes[span.from..span.to]
+    not @dialect.is_quoted(field) and field.has('\r')
+  })
 }
 
 // The table's last line needs no line ending.
@@ -279,4 +319,23 @@ proof fn a_record_is_read_as_its_row(record: Record, rest: [u8]) {
 
   a_record_is_its_row(record)
   grammar.a_row_reads_back(record.dialect, record.row(), record.line == 1, rest)
+}
+
+proof fn an_empty_line_is_no_record(before: [u8], record: Record) {
+  require if record.line == 1 { before.is_empty() } else { before.last() == '\n' }
+
+  spec text = before + record.bytes
+  claim grammar.has_no_record(text) == (grammar.has_no_record(before) and record.fields.is_empty())
+
+  spec start = mark_size(record.bytes, record.line == 1)
+  prove if record.line > 1 {
+    grammar.begins_with_mark(text) == grammar.begins_with_mark(before)
+  }
+
+  if record.fields.size > 0 {
+    prove text.get(before.size + start) == record.bytes.get(start)
+    prove record.bytes.get(start) is some(first)
+      and first != '\n'
+      and not (first == '\r' and record.bytes.get(start + 1) == '\n')
+  }
 }

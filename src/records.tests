@@ -46,6 +46,18 @@ test "damage is reported with the line that its record begins on" {
   expect split("\"a\"\r", size) fails Malformed { line: 1, damage: :text_after_quote }
 }
 
+test "a first record with no ending can't have a carriage return outside quotes" {
+  size = each(1, 100)
+  for input in ["\r", "\u{feff}\r", "a\rb", "5\"\r6\"", "\"a\nb\",c\r", "a,\"b\",c\r\"d\""] {
+    expect split(input, size) fails Malformed { line: 1, damage: :carriage_return }
+  }
+
+  expect split("\u{feff}\n\r\na\r", size) fails Malformed { line: 3, damage: :carriage_return }
+  expect outline("\u{feff}\"a\r\",\"\r\"", size) == "1:\"a\r\"|\"\r\""
+  expect outline("a\rb\r\n", size) == "1:a\rb"
+  expect outline("\r\r\n\n\r", size) == "1:\r 2: 3:\r"
+}
+
 test "a long record is found, and so are those after it" {
   long = "x".repeat(3 * short_record_bytes)
   expect outline("\"{long}\",a\nb\n", 1000) == "1:\"{long}\"|a 2:b"

@@ -30,6 +30,13 @@ test "$code" = 1
 test ! -s actual
 grep -q 'on its line 1000000,' err
 
+# With CR alone, a million lines are one record, and the table is refused.
+code=0
+seq 1000000 | sed 's/$/,b/' | tr '\n' '\r' | "$PROGRAM" -H -f 2 cat > actual 2> err || code=$?
+test "$code" = 2
+test ! -s actual
+grep -q 'carriage return' err
+
 # One field of 50 MB.
 { printf 'a,"'; head -c 50000000 /dev/zero | tr '\0' x; printf '",b\n'; } > wide
 "$PROGRAM" wide -f 2 'tr x y' | tr y x | cmp wide -
