@@ -131,6 +131,32 @@ test "in any other table, a carriage return by itself is data" with scenarios {
   })
 }
 
+const indexed = ",city\n0,Leeds\n1,York\n"
+
+fn expect_empty_name(arguments: Str, table: Str) {
+  outcome = run_command(arguments, table)
+  expect outcome.exit_code == 2 and outcome.stdout == ""
+  expect outcome.stderr.contains("empty")
+}
+
+test "an empty name is never a column, whatever the table holds" with scenarios {
+  with_tool(() => {
+    expect_empty_name("-H -f city, upper", indexed)
+    expect_empty_name("-H -f city, upper -o out", indexed)
+    expect_empty_name("-H -f city cat -p '' upper", indexed)
+    expect_empty_name("-H -p '' upper", "")
+    expect_empty_name("nobody -f 1,,2 upper", "")
+    expect read_file("out") == "old"
+  })
+}
+
+test "a column with an empty heading can be chosen by its number" with scenarios {
+  with_tool(() => {
+    expect run_command("-H -f 1 number -p city upper", indexed)
+      == printed(",city\n1:0,LEEDS\n2:1,YORK\n")
+  })
+}
+
 test "the delimiter and the quotes can be chosen" with scenarios {
   with_tool(() => {
     expect run_command("-d ';' -f 2 upper", "a,b;\"c;d\";e\n") == printed("a,b;\"C;D\";e\n")
