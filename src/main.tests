@@ -150,6 +150,23 @@ test "an empty name is never a column, whatever the table holds" with scenarios 
   })
 }
 
+test "a list of columns is refused as empty just if one of its names is" with scenarios {
+  (options, table) = (each("-f", "-p", "-H -f", "-H -p"), each("", indexed))
+  with_tool(
+    () => for first in ["", "1", "city"] {
+      for others in ["", ",", ",2", ",,", ",,2", ",2,", ", "] {
+        columns = "{first}{others}"
+        arguments = "{options} '{columns}' upper"
+        if columns.split(',').any(name => name.is_empty()) {
+          expect_empty_name(arguments, table)
+        } else {
+          expect not run_command(arguments, table).stderr.contains("empty")
+        }
+      }
+    }
+  )
+}
+
 test "a column with an empty heading can be chosen by its number" with scenarios {
   with_tool(() => {
     expect run_command("-H -f 1 number -p city upper", indexed)

@@ -136,10 +136,10 @@ spec fn is_route_for(choice: Choice, route: Route, headings: [List<u8>]?) -> Boo
   route.filter == choice.filter and is_name_of(choice.column, route.field, headings)
 }
 
+// A field is named by its number, or by a heading that isn't empty.
 spec fn is_name_of(column: [u8], field: Int, headings: [List<u8>]?) -> Bool {
-  if column.size > 0 and every byte in column { '0' <= byte <= '9' } {
-    return column.parse_digits(10) == field + 1
-  }
+  if column.is_empty() { return false }
+  if every byte in column { '0' <= byte <= '9' } { return column.parse_digits(10) == field + 1 }
 
   headings is some(all)
     and all.get(field) == column
