@@ -23,8 +23,6 @@ SPEC.md is a brief. These are the choices that the owner is most likely to want 
   line can use all of the memory. A limit would refuse some valid tables.
 - **Should a filter get the program's other descriptors?** It gets only its three streams, so
   `3>log` on the program's command line doesn't reach it, as it would under a shell.
-- **Is an empty name a column?** With `--header` it chooses an empty heading, so a stray comma, as
-  in `-f city,`, can choose one by accident. Refusing it would leave that column only its number.
 - **Is a table with no records an error?** No, it's published as it came.
 
 ## Rules that must always hold
@@ -37,6 +35,7 @@ SPEC.md is a brief. These are the choices that the owner is most likely to want 
    gets every value.
 7. My output file is the old one or the whole new table, never a part.
 8. A table whose lines all end with CR alone, with no line feed in it, is never published.
+9. A column is changed only if I gave its number, or a name that isn't empty and is its heading.
 
 ## Other rules
 Tables
@@ -66,6 +65,7 @@ Answers
 Filters
 - Every filter is started, even for an empty table. There's no time limit. Its standard error is
   the program's, but it can't read from the terminal.
+- An empty name in COLUMNS is refused before any file is opened or any filter is started.
 - A filter may answer without reading. Only its count and its exit code are judged.
 - The first fault ends the run. The other filters get SIGTERM, and SIGKILL a second later.
 - A process that outlives its filter by a second is killed, and the run fails.

@@ -23,6 +23,9 @@ answers back in. Everything else comes out byte for byte. It's for Linux.
 | `--no-quotes` | Treats `"` as an ordinary character. Otherwise fields may be quoted as in CSV. |
 | `--buffer SIZE` | How much of each queue stays in memory before it moves to disk. It's `4M` by default. |
 
+An empty name is never a column, so COLUMNS can't be empty, begin or end with a comma, or have two
+commas in a row. Choose a column that has no heading by its number.
+
 The exit code is 0 if the table was published, 1 if a filter was at fault, 2 for a wrong command
 line or a malformed table, and 3 if a file couldn't be read or written.
 
@@ -63,9 +66,10 @@ Proved:
 - **Line endings (8).** A table that ends with a carriage return and has no line feed is never read
   to its end. The rule under "Line endings" refuses every table that it describes, unless its quotes
   are refused first, and no other. The exit code and the message are only tested.
-- **Choosing (1).** A record's routes lead from just the chosen columns to their filters, each once,
-  from left to right. A number is never taken for a heading. Turning the command line into choices
-  is only tested, and so is that a good choice is never refused.
+- **Choosing (1, 9).** A record's routes lead from just the chosen columns to their filters, each
+  once, from left to right. A column is chosen only by its number, or by its heading if that isn't
+  empty. A number is never taken for a heading. Turning the command line into choices, and refusing
+  one with an empty name, are only tested, and so is that a good choice is never refused.
 - **Stitching (1, 4, 5).** Wherever a rebuilt record stands in the table, it reads back as one
   record, with each answer in its own field and every other byte as it was. An answer that equals
   its value keeps its spelling, and stitching never refuses it. The one exception to reading back is

@@ -11,19 +11,19 @@ import ./filters { Declared, FilterFailed, Interrupted, Pool }
 import ./job { Job }
 import ./messages
 import ./records { Malformed }
-import ./selection { BadColumn, Choice, ShortRecord }
+import ./selection { BadColumn, Choice, ColumnName, ShortRecord }
 import ./spool { Spool }
 
 // Sends chosen fields of a delimited table through filters, and stitches the answers back in.
 data Options {
-  file: cli.FileOrDash?,             // the table (default: standard input)
-  filters: List<(Text, Text)>,       // send columns, such as 2 or 2,5, through a shell command
-  pure_filters: List<(Text, Text)>,  // the same, but send each distinct value only once
-  output: cli.FileOrDash?,           // where to publish the table
-  header: Bool,                      // leave the first record alone, and let it name the columns
-  delimiter: Delimiter = ",",        // one character, or "tab"
-  no_quotes: Bool,                   // treat " as an ordinary character
-  buffer: ByteCount = "4M",          // memory for each queue, beyond which it moves to $TMPDIR
+  file: cli.FileOrDash?,                // the table (default: standard input)
+  filters: List<(Columns, Text)>,       // send columns, such as 2 or 2,5, through a shell command
+  pure_filters: List<(Columns, Text)>,  // the same, but send each distinct value only once
+  output: cli.FileOrDash?,              // where to publish the table
+  header: Bool,                         // leave the first record alone, and let it name the columns
+  delimiter: Delimiter = ",",           // one character, or "tab"
+  no_quotes: Bool,                      // treat " as an ordinary character
+  buffer: ByteCount = "4M",             // memory for each queue, beyond which it moves to $TMPDIR
 } where filters.size + pure_filters.size > 0, "at least one --filter or --pure is needed"
 
 Options is cli.Cli {
@@ -36,11 +36,21 @@ Options is cli.Cli {
   buffer as "--buffer SIZE"
 }
 
+type Columns = Text
+  where parse_columns(it) is not none,
+    "has an empty name in COLUMNS (to choose a column with no heading, give its number)"
+
 type Delimiter = Text
   where parse_delimiter(it) is not none,
     "has to be \"tab\", or one ASCII character other than a quote or a line break"
 
 type ByteCount = Text where parse_size(it) is not none, "has to be a size, such as 4096 or 64M"
+
+fn parse_columns(text: Str) -> List<ColumnName>? {
+  var names = List<ColumnName>()
+  for name in system.raw_name_bytes(text).split(',') { names.push(try ColumnName.of(name)) }
+  names
+}
 
 fn parse_delimiter(text: Str) -> fields.Delimiter? {
   match text {
@@ -55,10 +65,8 @@ fn job_for(options: Options) -> Job {
   var choices = List<Choice>(), declared = List<Declared>()
   for (given, is_pure) in [(options.filters, false), (options.pure_filters, true)] {
     for (columns, command) in given {
-      for column in system.raw_name_bytes(columns).split(',') {
-        choices.push(Choice { column, filter: declared.size })
-      }
-
+      names = parse_columns(columns) else panic("its type checks it")
+      for column in names { choices.push(Choice { column, filter: declared.size }) }
       declared.push(Declared { command, is_pure })
     }
   }

@@ -1,8 +1,11 @@
 // Works out which fields of a record go to which filter.
 import ./records { Record }
 
-// The user's name for a column, which is its number or its heading, and the index of its filter.
-pub data Choice { column: List<u8>, filter: Size }
+// A column's number or its heading.
+pub type ColumnName = List<u8> where it.size > 0
+
+// The user's name for a column, and the index of its filter.
+pub data Choice { column: ColumnName, filter: Size }
 
 // Both are indexes, counting from 0.
 pub data Route { field: Size, filter: Size }
@@ -100,10 +103,10 @@ fn resolve(choices: [Choice], headings: [List<u8>]?) -> List<Route> {
 }
 
 // A number always means a position, even if a heading is spelled the same.
-fn find_field(column: [u8], headings: [List<u8>]?) -> Size {
+fn find_field(column: ColumnName, headings: [List<u8>]?) -> Size {
   claim if succeeds { is_name_of(column, result, headings) }
 
-  if not column.is_empty() and column.all(byte => byte.is_digit()) {
+  if column.all(byte => byte.is_digit()) {
     number = column.parse_digits(10) else fail Mistake.out_of_range
     field = Size.of(number - 1) else fail Mistake.out_of_range
     if headings is some(all) and field >= all.size { fail Mistake.out_of_range }

@@ -28,7 +28,7 @@ test "a record that lacks a chosen column is refused" {
 }
 
 test "a column has to be named clearly, and only once" {
-  expect routes_in("", [each("", "-1", "id")]) fails BadColumn { mistake: :not_a_number, .. }
+  expect routes_in("", [each("-1", "id")]) fails BadColumn { mistake: :not_a_number, .. }
   expect routes_in("", [each("0", "99999999999999999999")]) fails BadColumn {
     mistake: :out_of_range,
     ..,

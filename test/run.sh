@@ -26,6 +26,11 @@ cmp expected out
 expect_exit 3 "$PROGRAM" missing -f 1 cat
 expect_text err 'no such file or folder'
 
+# An empty name starts no filter, not even one whose own columns are right.
+expect_exit 2 "$PROGRAM" in -H -f 1 'touch started; cat' -p b, 'touch started; cat'
+expect_text err empty
+test ! -e started
+
 expect_exit 0 "$PROGRAM" --help
 expect_text out usage
 
