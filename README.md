@@ -29,6 +29,9 @@ commas in a row. Choose a column that has no heading by its number.
 The exit code is 0 if the table was published, 1 if a filter was at fault, 2 for a wrong command
 line or a malformed table, and 3 if a file couldn't be read or written.
 
+A symbolic link that leads out of /tmp or `$TMPDIR` is refused with "access is denied", on the way
+to the table, the `-o` file or `$TMPDIR` itself. Give the real path instead, which `realpath` prints.
+
 ## Line endings
 Lines have to end with LF or CR LF, though the last needs neither. A table whose lines end with CR
 alone, as "CSV (Macintosh)" has them, is refused. The rule is that a table is malformed if its first
