@@ -17,7 +17,8 @@ None.
 
 ## Other rules
 Tables
-- A table is CSV with RFC 4180's quotes, or has any other one-byte delimiter, with or without quotes.
+- A table is CSV with RFC 4180's quotes, or has any other one-byte delimiter, with or without
+  quotes.
 - A table with no records isn't an error, and is published as it came.
 - A table that breaks README.md's rule on line endings is told so before it's told that it lacks a
   chosen column. If its quotes are wrong too, it's told that instead.
@@ -25,9 +26,9 @@ Tables
 - A quote is special only at the start of a field. One that's never closed, or text after a closing
   quote, is an error in any column.
 - Records may have different numbers of fields, but one that lacks a chosen column is an error.
-- Neither a record nor an answer has a largest size. So a quote that's never closed, or a table whose
-  lines end with CR alone, is taken into memory to its end before it's reported, and a filter that
-  never ends its line can use all of the memory.
+- Neither a record nor an answer has a largest size. So a quote that's never closed, or a table
+  whose lines end with CR alone, is taken into memory to its end before it's reported, and a filter
+  that never ends its line can use all of the memory.
 - A number always means a column's position. Choose a column by number if its heading is a number,
   has a comma or is repeated. No column may be chosen twice.
 - A file that's cut short while it's being read is an error.

@@ -30,7 +30,7 @@ The exit code is 0 if the table was published, 1 if a filter was at fault, 2 for
 line or a malformed table, and 3 if a file couldn't be read or written.
 
 A symbolic link that leads out of /tmp or `$TMPDIR` is refused with "access is denied", on the way
-to the table, the `-o` file or `$TMPDIR` itself. Give the real path instead, which `realpath` prints.
+to the table, the `-o` file or `$TMPDIR` itself. Give the real path, as `realpath` prints it.
 
 ## Line endings
 Lines have to end with LF or CR LF, though the last needs neither. A table whose lines end with CR

@@ -52,7 +52,7 @@ pub type Splitter {
   spans: List<Span> = [],
   line: Int = 1,
   scan_at_size: Int = 0,
-  is_past_first_record: Bool = false,  // An empty line doesn't count.
+  is_past_first_record: Bool = false,
   pub readonly has_ended: Bool = false,
   // All of the chunks so far, and all of the records that were found in them.
   pub readonly received: ProofOnly<List<u8>> = proof_only([]),
@@ -70,6 +70,7 @@ pub type Splitter {
   }
   claim (@line == 1) == (@found.size == @to - @from) or (@has_ended and @from == @pending.size)
 
+  // The first record is the first line that isn't empty.
   claim @found.is_empty() or @found.last() == '\n' or (@has_ended and @to == @pending.size)
   claim @is_past_first_record == not grammar.has_no_record(@found)
 
@@ -326,16 +327,4 @@ proof fn an_empty_line_is_no_record(before: [u8], record: Record) {
 
   spec text = before + record.bytes
   claim grammar.has_no_record(text) == (grammar.has_no_record(before) and record.fields.is_empty())
-
-  spec start = mark_size(record.bytes, record.line == 1)
-  prove if record.line > 1 {
-    grammar.begins_with_mark(text) == grammar.begins_with_mark(before)
-  }
-
-  if record.fields.size > 0 {
-    prove text.get(before.size + start) == record.bytes.get(start)
-    prove record.bytes.get(start) is some(first)
-      and first != '\n'
-      and not (first == '\r' and record.bytes.get(start + 1) == '\n')
-  }
 }
