@@ -1,4 +1,5 @@
 // Cuts a table into records, as it arrives in chunks that can end anywhere.
+import hint
 import ./fields { Dialect, byte_order_mark }
 import ./grammar { Row }
 
@@ -223,6 +224,7 @@ fn scan(
 fn Record.seems_to_end_lines_with_cr(self) -> Bool {
   claim result == @row().is_unended_with_cr(@dialect)
 
+  hint.no_inline()  // It runs once, and would slow the code that runs for every record.
   @bytes.last() != '\n' and @fields.any(span => {
     field = @bytes[span.from..span.to]
     not @dialect.is_quoted(field) and field.has('\r')
