@@ -1,5 +1,4 @@
 // Cuts a table into records, as it arrives in chunks that can end anywhere.
-import hint
 import ./fields { Dialect, byte_order_mark }
 import ./grammar { Row }
 
@@ -101,7 +100,8 @@ pub fn Splitter.add(edit self, chunk: [u8]?) {
 }
 
 // Moves on to the next record, and returns whether all of it has arrived.
-pub fn Splitter.next(edit self) -> Bool {
+// It runs for every record, and a table of tiny ones takes 5% longer if it isn't inlined.
+pub inline fn Splitter.next(edit self) -> Bool {
   // The records add up to the table: no byte is lost, repeated or left over at the end.
   claim if succeeds and result { @has_record() and @found == old @found + @record().bytes }
   claim if succeeds and not result { @found == old @found }
@@ -224,7 +224,6 @@ fn scan(
 fn Record.seems_to_end_lines_with_cr(self) -> Bool {
   claim result == @row().is_unended_with_cr(@dialect)
 
-  hint.no_inline()  // It runs once, and would slow the code that runs for every record.
   @bytes.last() != '\n' and @fields.any(span => {
     field = @bytes[span.from..span.to]
     not @dialect.is_quoted(field) and field.has('\r')
