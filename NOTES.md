@@ -8,12 +8,16 @@ None.
 2. If a filter returns too many or too few lines, or fails, no table is published.
 3. A filter that reads everything before answering never causes a deadlock.
 4. Each answer lands in the field that its value came from, and never spills into another.
-5. Whatever bytes a value has, the filter gets it as one line, and can give it back unharmed.
-6. A filter that I declared to depend on the value alone gets each value once. Any other filter
-   gets every value.
+5. Whatever bytes a value has, the filter gets it as one line, or as one part of a line if it adds
+   columns, and can give it back unharmed.
+6. A filter that I declared to depend on the value alone gets each distinct line once. Any other
+   filter gets every line.
 7. My output file is the old one or the whole new table, never a part.
 8. A table whose lines all end with CR alone, with no line feed in it, is never published.
 9. A column is changed only if I gave its number, or a name that isn't empty and is its heading.
+10. When I add columns, every record comes out with the same number of fields, and each new field
+    stands in its own column.
+11. A record's new fields answer that record's own input values.
 
 ## Other rules
 Tables
@@ -25,16 +29,17 @@ Tables
 - An empty line isn't a record, and passes through. So does a byte-order mark at the start.
 - A quote is special only at the start of a field. One that's never closed, or text after a closing
   quote, is an error in any column.
-- Records may have different numbers of fields, but one that lacks a chosen column is an error.
+- Unless columns are added, records may have different numbers of fields. One that lacks a chosen
+  column is always an error, even if the column is only read.
 - Neither a record nor an answer has a largest size. So a quote that's never closed, or a table
   whose lines end with CR alone, is taken into memory to its end before it's reported, and a filter
   that never ends its line can use all of the memory.
 - A number always means a column's position. Choose a column by number if its heading is a number,
-  has a comma or is repeated. No column may be chosen twice.
+  has a comma or is repeated. No column may be overwritten twice.
 - A file that's cut short while it's being read is an error.
 
 Answers
-- A filter with several columns gets each record's values from left to right.
+- A filter that overwrites several columns gets each record's values from left to right.
 - An answer may end with LF or CR LF, and the last needs neither.
 - An answer that equals its value keeps the field's spelling. Any other is quoted if the field was,
   or if it has to be.
@@ -46,6 +51,19 @@ Answers
 - With `--no-quotes`, an answer that differs from its value is refused if it has the delimiter or a
   line feed, or ends with a carriage return. One inside it is written, even in a first record with
   no line ending, where it makes a table that would be refused if it were read again.
+
+New columns
+- A name in NAMES that's empty or given twice is refused before any file is opened or any filter is
+  started. So is one that `--no-quotes` can't write, but only with `-H`, and then even if the table
+  turns out to have no header.
+- A new name is compared with what the headings say, without their quotes, byte for byte. It may be
+  a number.
+- A line that has both the wrong number of parts and a stray backslash is refused for its parts.
+- With `--no-quotes`, a part that ends with a carriage return is refused even if it equals a value
+  that was sent. One inside a part or a name is written, as in any other answer.
+- A record whose only field gets an empty answer keeps its `""` before its new fields. With
+  `--no-quotes` it begins with the delimiter, and so is still a record.
+- A message that counts a filter's values counts the lines that it was sent.
 
 Filters
 - Every filter is started, even for an empty table. There's no time limit. Its standard error is
