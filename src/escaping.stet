@@ -1,4 +1,5 @@
-// How a value is spelled on its way to and from a filter, where it has to be one line.
+// How a value is spelled on its way to and from a filter, where it has to be one line, or one
+// of a line's parts, which have tabs between them.
 
 // Returns what follows the backslash that stands for `byte`, or none if it needs no escape.
 table letter_for(byte: u8) -> u8? {
@@ -24,6 +25,26 @@ table byte_for(letter: u8) -> u8? {
 pub fn put_line(edit out: List<u8>, value: [u8]) {
   claim out == old out + line_for(value)
 
+  put_escaped(edit out, value)
+  out.push('\n')
+}
+
+// Returns one line that has each of `values` as a part.
+pub fn line_with_parts(values: [List<u8>]) -> List<u8> {
+  var line = List<u8>()
+  line.reserve(values.sum(value => value.size + 1))
+  for at, value in values {
+    if at > 0 { line.push('\t') }
+    put_escaped(edit line, value)
+  }
+
+  line.push('\n')
+  line
+}
+
+fn put_escaped(edit out: List<u8>, value: [u8]) {
+  claim out == old out + escaped(value)
+
   for at, byte in value {
     invariant out + escaped(value[at..]) == old out + escaped(value)
 
@@ -34,8 +55,6 @@ pub fn put_line(edit out: List<u8>, value: [u8]) {
       out.push(byte)
     }
   }
-
-  out.push('\n')
 }
 
 // Returns the value that a line spells, or none if it has a backslash that begins no escape. The
@@ -50,7 +69,28 @@ pub fn read_line(line: [u8]) -> List<u8>? {
 
   claim if result is some(found) { found == value_in(line) }
 
-  unescape(line.strip_suffix("\r\n") else line.strip_suffix("\n") else line)
+  unescape(without_ending(line))
+}
+
+// An empty line has any number of parts, all of them empty.
+pub fn has_parts(line: [u8], count: Size) -> Bool {
+  text = without_ending(line)
+  text.is_empty() or text.count(byte => byte == '\t') + 1 == count
+}
+
+// Returns the `count` values that a line's parts spell, or none if it has another number of parts
+// or a backslash that begins no escape.
+pub fn read_parts(line: [u8], count: Size) -> List<List<u8>>? {
+  text = without_ending(line)
+  if text.is_empty() { return List.filled(count, List<u8>()) }
+
+  var values = List<List<u8>>()
+  for part in text.split('\t') { values.push(try unescape(part)) }
+  if values.size == count { values } else { none }
+}
+
+fn without_ending(line: [u8]) -> [u8] {
+  line.strip_suffix("\r\n") else line.strip_suffix("\n") else line
 }
 
 fn unescape(text: [u8]) -> List<u8>? {

@@ -26,3 +26,36 @@ test "any value makes one line, which reads back the same" (value: List<u8>) {
   expect line.find('\n') == line.size - 1
   expect read_line(line) == value
 }
+
+fn parts_of(texts: [Str]) -> List<List<u8>> { texts.map(text => copy text.bytes) }
+
+test "a tab inside a part is escaped, and one between parts isn't" {
+  expect line_with_parts(parts_of(["a\tb", "", "c\n"])) == "a\\tb\t\tc\\n\n".bytes
+  expect read_parts(each("a\\tb\t\tc", "a\\Tb\t\tc\n", "a\\tb\t\tc\r\n"), 3)
+    == parts_of(["a\tb", "", "c"])
+}
+
+test "an empty line has any number of empty parts" {
+  (line, count) = (each("\n", "\r\n"), each(1, 3))
+  expect has_parts(line, count)
+  expect read_parts(line, count) == List.filled(count, List<u8>())
+}
+
+test "any other line has to have the right number of parts" {
+  (line, count) =
+    each(("a\n", 2), ("a\tb\n", 1), ("a\tb\t\n", 2), ("\t\n", 3), (" \n", 2), ("\r", 2))
+  expect not has_parts(line, count)
+  expect read_parts(line, count) is none
+}
+
+test "a backslash doesn't escape the tab between two parts" {
+  expect has_parts("a\\\tb\n", 2)
+  expect read_parts("a\\\tb\n", each(1, 2)) is none
+}
+
+test "any values make one line, which reads back the same" (values: List<List<u8>>) {
+  line = line_with_parts(values)
+  expect line.find('\n') == line.size - 1
+  expect has_parts(line, values.size)
+  expect read_parts(line, values.size) == values
+}
