@@ -1,5 +1,8 @@
 // Everything that passes between the table and one filter: the values that wait to be sent, and
 // the answers that wait to be stitched in.
+//
+// Each line that's sent is one question. For a filter that overwrites fields, a question and its
+// answer are values. For one that adds columns, they're whole lines, whose parts are still escaped.
 import streams
 import system
 import ./escaping
@@ -12,6 +15,7 @@ pub table Flaw | message: Str {
   bad_escape   | `has a backslash that isn't part of \\, \n, \r, \t or \0`
   needs_quotes | "has the delimiter or a line break, which needs quotes"
   like_a_mark  | "would begin the table with a byte-order mark, which needs quotes"
+  wrong_parts  | "has the wrong number of parts (it needs one for each name, with tabs between them)"
 }
 
 // `line` is a line of the filter's output, counting from 1.
@@ -21,6 +25,8 @@ pub data BadAnswer { line: Int, flaw: Flaw }
 pub type Exchange {
   dialect: Dialect,
   pub readonly is_pure: Bool,
+  // How many parts each answer has, if the filter adds columns.
+  pub readonly parts: Size?,
   pub readonly tally: Tally,
   // Whether some answer can be used only if it turns out to equal its value.
   pub readonly has_doubtful_answer: Bool = false,
@@ -28,38 +34,46 @@ pub type Exchange {
   // The output is read twice: to check it as it arrives, and later to stitch it in.
   arriving: streams.LineReader,
   answers: Transcript,
-  // For a pure filter only: each value in the order it was sent, and the answers read back so far.
-  distinct_values: Set<List<u8>> = Set(),
+  // For a pure filter only: each question in the order it was sent, and the answers read so far.
+  distinct_questions: Set<List<u8>> = Set(),
   distinct_answers: List<List<u8>> = [],
   scratch: List<u8> = [],
-  // The values that were queued, in order.
+  // The questions that were queued, in order.
   pub readonly sent: ProofOnly<List<List<u8>>> = proof_only([]),
 }
-  // The filter's input is one line for each of those values, and nothing else.
-  claim @input() == lines_for(@sent)
+  // The filter's input is one line for each of those questions, and nothing else.
+  claim @input() == lines_for(@sent, @parts)
   claim @tally.values == @sent.size
-  claim if @is_pure { @distinct_values.keys() == @sent }
+  claim if @is_pure { @distinct_questions.keys() == @sent }
   claim @tally.has_counted(@output())
   claim if @is_pure { @distinct_answers.size == @answers.lines_read }
   claim if @answers.spool.is_intact {
-    every i, answer in @distinct_answers { answer == answer_on_line(@output(), i + 1) }
+    every i, answer in @distinct_answers { answer == answer_on_line(@output(), i + 1, @parts) }
   }
   claim @is_pure or @distinct_answers.is_empty()
 
 spec fn Exchange.input(self) -> [u8] { @values.added }
 spec fn Exchange.output(self) -> [u8] { @answers.spool.added }
 
-spec fn answer_on_line(output: [u8], line: Int) -> [u8] {
-  escaping.value_in(transcript.line_at(output, line))
+spec fn answer_on_line(output: [u8], number: Int, parts: Size?) -> [u8] {
+  line = transcript.line_at(output, number)
+  if parts is none { escaping.value_in(line) } else { line }
 }
 
 // A pure filter is one whose answer depends on the value alone.
-pub fn Exchange.new(dialect: Dialect, is_pure: Bool, memory_bytes: Size) -> Exchange {
-  claim result.is_pure == is_pure and result.sent.is_empty() and result.output().is_empty()
+pub fn Exchange.new(
+  dialect: Dialect,
+  is_pure: Bool,
+  memory_bytes: Size,
+  parts: Size? = none,
+) -> Exchange {
+  claim result.is_pure == is_pure and result.parts == parts
+  claim result.sent.is_empty() and result.output().is_empty()
 
   Exchange {
     dialect,
     is_pure,
+    parts,
     tally: Tally.new(),
     values: Spool.new(memory_bytes),
     arriving: streams.LineReader.new(system.no_limit),
@@ -67,11 +81,30 @@ pub fn Exchange.new(dialect: Dialect, is_pure: Bool, memory_bytes: Size) -> Exch
   }
 }
 
-// Queues a value for the filter, unless it's pure and has had that value already.
+// Queues a value for a filter that overwrites fields.
 pub fn Exchange.ask(edit self, value: [u8]) {
-  spec is_repeat = (old @is_pure) and (old @distinct_values).has(value)
-  claim @sent
-    == if (old @is_pure) and (old @sent).has(value) { old @sent } else { old @sent + [value] }
+  require @parts is none
+
+  claim @sent == (old self).sent_after(value)
+
+  @queue(value)
+}
+
+// Queues one record's values for a filter that adds columns.
+pub fn Exchange.ask_together(edit self, values: [List<u8>]) {
+  require @parts is not none
+
+  @queue(escaping.line_with_parts(values))
+}
+
+// A pure filter is spared a question that it has had already.
+pub spec fn Exchange.sent_after(self, question: [u8]) -> [List<u8>] {
+  if @is_pure and @sent.has(question) { @sent } else { @sent + [question] }
+}
+
+fn Exchange.queue(edit self, question: [u8]) {
+  spec is_repeat = (old @is_pure) and (old @distinct_questions).has(question)
+  claim @sent == (old self).sent_after(question)
   claim if succeeds {
     @tally.values == old @tally.values + if is_repeat { 0 } else { 1 }
   }
@@ -81,18 +114,23 @@ pub fn Exchange.ask(edit self, value: [u8]) {
   }
 
   claim if @is_pure {
-    @distinct_values.has(value) and @distinct_values.has_all(old @distinct_values)
+    @distinct_questions.has(question) and @distinct_questions.has_all(old @distinct_questions)
   }
 
   claim @is_pure == old @is_pure
-  claim @distinct_values.size == old @distinct_values.size + Int(@is_pure and not is_repeat)
+  claim @distinct_questions.size == old @distinct_questions.size + Int(@is_pure and not is_repeat)
 
-  if @is_pure and not @distinct_values.add(value) { return }
+  if @is_pure and not @distinct_questions.add(question) { return }
 
   @scratch.clear()
-  escaping.put_line(edit @scratch, value)
+  if @parts is none {
+    escaping.put_line(edit @scratch, question)
+  } else {
+    @scratch.extend(question)
+  }
+
   @tally.count_value()
-  @sent = proof_only(@sent + [value])
+  @sent = proof_only(@sent + [question])
   @values.add(@scratch)
 }
 
@@ -124,6 +162,11 @@ pub fn Exchange.end_output(edit self) { @check_lines([], true) }
 // Answers are checked on arrival, as far as they can be without their values.
 fn Exchange.check_lines(edit self, take chunk: List<u8>, has_ended: Bool) {
   while @arriving.next_from_buffer(edit chunk, has_ended) catch _ { panic("lines have no limit") } {
+    if @parts is some(count) {
+      flaw = flaw_in_parts(@dialect, @arriving.line_with_ending(), count) else continue
+      fail BadAnswer { line: @arriving.number, flaw }
+    }
+
     // Most lines can't be wrong, and needn't be decoded twice.
     if @dialect.has_quotes and not @arriving.line().has('\\') { continue }
 
@@ -136,57 +179,94 @@ fn Exchange.check_lines(edit self, take chunk: List<u8>, has_ended: Bool) {
   }
 }
 
+// A new field has no value of its own whose spelling it could keep, so no part is left in doubt.
+fn flaw_in_parts(dialect: Dialect, line: [u8], count: Size) -> Flaw? {
+  if not escaping.has_parts(line, count) { return :wrong_parts }
+  if dialect.has_quotes and not line.has('\\') { return none }
+
+  parts = escaping.read_parts(line, count) else return :bad_escape
+  if parts.all(part => dialect.can_hold(part)) { none } else { :needs_quotes }
+}
+
 // Once all the answers have arrived, call this for each value in the order of the calls of `ask`.
 pub fn Exchange.answer_to(edit self, value: [u8]) -> Answer {
+  require @parts is none
+
   claim if succeeds { @has_answered(old self, value, result) }
+
+  @look_up(value)
+}
+
+// The same for the calls of `ask_together`. It returns the answer's parts.
+pub fn Exchange.parts_for(edit self, values: [List<u8>]) -> List<List<u8>> {
+  count = @parts else panic("the filter adds columns")
+  answer = @look_up(escaping.line_with_parts(values))
+  escaping.read_parts(answer.value, count) else panic("the answers were checked")
+}
+
+fn Exchange.look_up(edit self, question: [u8]) -> Answer {
+  claim if succeeds { @has_answered(old self, question, result) }
   claim @sent == old @sent and @output() == (old self).output() and @is_pure == old @is_pure
 
   if not @is_pure {
-    answer = next_answer(edit @answers)
+    answer = next_answer(edit @answers, @parts)
     return Answer { line: @answers.lines_read, value: answer }
   }
 
-  position = @distinct_values.position(value) else panic("the value was asked")
-  if position == @distinct_answers.size { @distinct_answers.push(next_answer(edit @answers)) }
+  position = @distinct_questions.position(question) else panic("the question was asked")
+  if position == @distinct_answers.size {
+    @distinct_answers.push(next_answer(edit @answers, @parts))
+  }
+
   Answer { line: position + 1, value: @distinct_answers[position] }
 }
 
-// A pure filter's answer is on the line where that value was sent. Any other's come in order.
-pub spec fn Exchange.has_answered(self, before: Exchange, value: [u8], answer: Answer) -> Bool {
+// A pure filter's answer is on the line where that question was sent. Any other's come in order.
+pub spec fn Exchange.has_answered(self, before: Exchange, question: [u8], answer: Answer) -> Bool {
   has_right_line = if @is_pure {
-    @sent.get(answer.line - 1) == value
+    @sent.get(answer.line - 1) == question
   } else {
     answer.line == before.answers.lines_read + 1 and @answers.lines_read == answer.line
   }
 
   has_right_line
-    and (not @answers.spool.is_intact or answer.value == answer_on_line(@output(), answer.line))
+    and (not @answers.spool.is_intact
+      or answer.value == answer_on_line(@output(), answer.line, @parts))
 }
 
-fn next_answer(edit answers: Transcript) -> List<u8> {
+fn next_answer(edit answers: Transcript, parts: Size?) -> List<u8> {
   answers.next()
   if answers.line().is_empty() { panic("the answers were counted") }
+  if parts is not none { return copy answers.line() }
   escaping.read_line(answers.line()) else panic("the answers were checked")
 }
 
-// Each value is on the line of the filter's input that its answer is taken from. So a filter that
-// gives a line back as it came gives back that value, whatever bytes it has.
-pub proof fn each_value_has_its_line(exchange: Exchange, index: Int) {
+// Each question is on the line of the filter's input that its answer is taken from. So a filter
+// that gives a line back as it came gives back that question, whatever bytes it has.
+pub proof fn each_question_has_its_line(exchange: Exchange, index: Int) {
   require 0 <= index < exchange.sent.size
 
-  claim transcript.line_at(exchange.input(), index + 1) == escaping.line_for(exchange.sent[index])
-  claim answer_on_line(exchange.input(), index + 1) == exchange.sent[index]
+  spec question = exchange.sent[index]
+  claim transcript.line_at(exchange.input(), index + 1) == line_for(question, exchange.parts)
+  claim answer_on_line(exchange.input(), index + 1, exchange.parts) == question
 
-  lines_are_skipped(exchange.sent, index)
-  escaping.a_value_makes_one_line(exchange.sent[index])
+  lines_are_skipped(exchange.sent, exchange.parts, index)
+  escaping.a_value_makes_one_line(question)
 }
 
-spec fn lines_for(values: [List<u8>]) -> [u8] { values.flat_map(value => escaping.line_for(value)) }
+spec fn line_for(question: [u8], parts: Size?) -> [u8] {
+  if parts is none { escaping.line_for(question) } else { question }
+}
 
-proof fn lines_are_skipped(values: [List<u8>], count: Int) {
-  require 0 <= count <= values.size
+spec fn lines_for(questions: [List<u8>], parts: Size?) -> [u8] {
+  questions.flat_map(question => line_for(question, parts))
+}
 
-  claim transcript.after_lines(lines_for(values), count) == lines_for(values[count..])
+proof fn lines_are_skipped(questions: [List<u8>], parts: Size?, count: Int) {
+  require 0 <= count <= questions.size
 
-  if count > 0 { lines_are_skipped(values, count - 1) }
+  claim transcript.after_lines(lines_for(questions, parts), count)
+    == lines_for(questions[count..], parts)
+
+  if count > 0 { lines_are_skipped(questions, parts, count - 1) }
 }

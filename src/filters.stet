@@ -11,8 +11,9 @@ import ./fields { Dialect }
 // How long a filter's processes get to end by themselves before they're killed.
 const grace = 1s
 
-// `is_pure` declares that the command's answer depends on the value alone.
-pub data Declared { command: Text, is_pure: Bool = false }
+// `is_pure` declares that the command's answer depends on the value alone. `parts` is how many
+// columns it adds, or none if it overwrites fields.
+pub data Declared { command: Text, is_pure: Bool = false, parts: Size? = none }
 
 pub type Fault =
   | did_not_succeed(exec.ExitStatus)
@@ -59,11 +60,12 @@ pub fn Pool.start(declared: [Declared], dialect: Dialect, memory_bytes: Size) ->
 
   var pool = Pool { filters: [], processes: Children<Size>.new(max_queued_bytes: 0) }
   for index, filter in declared {
-    Declared { command, is_pure } = filter
+    Declared { command, is_pure, parts } = filter
     started = exec.start(exec.any_program("/bin/sh", ["-c", command]), options)
     is_new = pool.processes.add(index, started)
     if not is_new { panic("each filter has its own index") }
-    pool.filters.push(Filter { command, exchange: Exchange.new(dialect, is_pure, memory_bytes) })
+    exchange = Exchange.new(dialect, is_pure, memory_bytes, parts)
+    pool.filters.push(Filter { command, exchange })
   }
 
   pool
@@ -79,6 +81,11 @@ pub fn Pool.ask(edit self, filter: Size, value: [u8]) {
   }
 
   @filters[filter].exchange.ask(value)
+}
+
+// Sends one record's values to a filter that adds columns.
+pub fn Pool.ask_together(edit self, filter: Size, values: [List<u8>]) {
+  @filters[filter].exchange.ask_together(values)
 }
 
 // Serves the filters during `wait`, which is canceled if one of them needs attention first.
@@ -138,6 +145,11 @@ pub fn Answers.answer_to(edit self, filter: Size, value: [u8]) -> Answer {
   }
 
   @filters[filter].exchange.answer_to(value)
+}
+
+// The same for the calls of `Pool.ask_together`. It returns the answer's parts.
+pub fn Answers.parts_for(edit self, filter: Size, values: [List<u8>]) -> List<List<u8>> {
+  @filters[filter].exchange.parts_for(values)
 }
 
 // Whether stitching may still refuse one of the answers.
