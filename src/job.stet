@@ -84,7 +84,7 @@ fn Job.rebuild(
   publish: fn([u8]) fails io.Error,
 ) {
   // However long the answers are, the records that are done take no more memory than a queue may.
-  claim before stitch.put_record(done, _, _, _) { done.size <= @memory_bytes }
+  claim before stitch.put_record(done, _, _, _, _) { done.size <= @memory_bytes }
 
   // If an answer may yet be refused, the table is held back, so that half of it is never printed.
   // One that's like a byte-order mark needs no such care, since it's refused in the first record.
@@ -103,7 +103,7 @@ fn Job.rebuild(
       record = splitter.record()
       routes = selection.routes_of(record)
       given = routes.map(route => answers.answer_to(route.filter, record.value(route.field)))
-      stitch.put_record(edit out, record, routes, given) catch unwritable {
+      stitch.put_record(edit out, record, routes, given, []) catch unwritable {
         fail answers.refusal(unwritable.filter, unwritable.bad)
       }
 

@@ -1,4 +1,4 @@
-// Rebuilds a record with its answers in place of the chosen fields.
+// Rebuilds a record with its answers in place of the chosen fields, and any new fields at its end.
 part proofs/stitch
 
 import ./exchange { Answer, BadAnswer, Flaw }
@@ -12,9 +12,17 @@ pub data Change { span: Span, field: List<u8> }
 // An answer that can't be written in its field.
 pub data Unwritable { filter: Size, bad: BadAnswer }
 
-// Appends the rebuilt record. There's one answer for each route.
-pub fn put_record(edit out: List<u8>, record: Record, routes: [Route], take answers: List<Answer>) {
+// Appends the rebuilt record. There's one answer for each route, and a new field for each value in
+// `added`.
+pub fn put_record(
+  edit out: List<u8>,
+  record: Record,
+  routes: [Route],
+  take answers: List<Answer>,
+  added: [List<u8>],
+) {
   proved require are_for(record, routes, answers)
+  proved require added.is_empty() or not record.fields.is_empty()
 
   claim (old out).is_prefix_of(out)
 
@@ -23,29 +31,31 @@ pub fn put_record(edit out: List<u8>, record: Record, routes: [Route], take answ
     == every k in 0..routes.size { can_take(record, routes[k].field, answers[k].value) }
 
   // Whatever follows it in the table, what's appended reads back as exactly one record. It has each
-  // answer in its own field, and every other byte as it was.
+  // answer and each added value in its own field, and every other byte as it was.
   claim every rest: List<u8> {
     if succeeds
-        and not vanishes(record, answers)
+        and not vanishes(record, answers, added)
         and (rest.is_empty() or record.bytes.last() == '\n') {
       rebuilt = out[(old out).size..]
       row = grammar.first_row(record.dialect, rebuilt + rest, record.line == 1)
-      row.bytes(record.dialect) == rebuilt and is_answered(record, row, routes, answers)
+      row.bytes(record.dialect) == rebuilt and is_answered(record, row, routes, answers, added)
     }
   }
 
-  claim if succeeds and vanishes(record, answers) {
+  claim if succeeds and vanishes(record, answers, added) {
     out == old out + record.row().mark + record.row().ending
   }
 
   changes = changes_for(record, routes, answers)
   splice(edit out, record.bytes, changes)
+  if not added.is_empty() { add_fields(edit out, record, added) }
 
   // The spliced bytes spell a valid row, and a valid row reads back as itself.
   proof changes_make_a_row(record, routes, old answers, changes)
   spec changed = changed_row(record, routes, changes)
   prove every rest: List<u8> {
-    if not vanishes(record, old answers) and (rest.is_empty() or record.bytes.last() == '\n') {
+    if not vanishes(record, old answers, added)
+        and (rest.is_empty() or record.bytes.last() == '\n') {
       grammar.first_row(record.dialect, changed.bytes(record.dialect) + rest, record.line == 1)
         == changed
     }
@@ -121,6 +131,18 @@ fn splice(edit out: List<u8>, bytes: [u8], changes: [Change]) {
   out.extend(bytes[at..])
 }
 
+// Puts new fields before the line ending of the record that `out` ends with.
+fn add_fields(edit out: List<u8>, record: Record, values: [List<u8>]) {
+  ending = record.bytes[record.fields[record.fields.size - 1].to..]
+  out.truncate(out.size - ending.size)
+  for value in values {
+    out.push(record.dialect.delimiter)
+    out.extend(record.dialect.field_for(value, false))
+  }
+
+  out.extend(ending)
+}
+
 // No byte outside the changed spans is lost or altered. Each is only moved, by as much as the
 // fields before it have grown.
 pub proof fn other_bytes_are_kept(bytes: [u8], at: Int, changes: [Change], position: Int) {
@@ -177,18 +199,28 @@ spec fn can_take(record: Record, index: Int, answer: [u8]) -> Bool {
 }
 
 // Without quotes, an empty answer for a record's only field leaves an empty line.
-spec fn vanishes(record: Record, answers: [Answer]) -> Bool {
+spec fn vanishes(record: Record, answers: [Answer], added: [List<u8>]) -> Bool {
   not record.dialect.has_quotes
+    and added.is_empty()
     and record.fields.size == 1
     and answers.size == 1
     and answers[0].value.is_empty()
 }
 
-spec fn is_answered(record: Record, after: Row, routes: [Route], answers: [Answer]) -> Bool {
+spec fn is_answered(
+  record: Record,
+  after: Row,
+  routes: [Route],
+  answers: [Answer],
+  added: [List<u8>],
+) -> Bool {
   before = record.row()
   after.mark == before.mark
     and after.ending == before.ending
-    and after.fields.size == before.fields.size
+    and after.fields.size == before.fields.size + added.size
+    and (every k in 0..added.size {
+      record.dialect.meaning(after.fields[before.fields.size + k]) == added[k]
+    })
     and (every i in 0..before.fields.size {
       routes.any(route => route.field == i) or after.fields[i] == before.fields[i]
     })

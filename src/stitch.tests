@@ -1,13 +1,21 @@
 import ./records { Splitter }
 
-// Rebuilds one record, with the same answer for each of these fields.
-fn rebuilt(line: Str, chosen: [Size], answer: Str) -> Text {
+// Rebuilds one record, with the same answer for each of these fields, and these values added.
+fn rebuilt(
+  line: Str,
+  chosen: [Size],
+  answer: Str,
+  added: [Str] = [],
+  dialect: Dialect = Dialect {},
+) -> Text {
   routes = chosen.map(field => Route { field, filter: 0 })
-  var splitter = Splitter.new(Dialect {}), out = List<u8>()
-  splitter.add(line.bytes)
-  while splitter.next() {
-    record = splitter.record()
-    put_record(edit out, record, routes, routes.map(_ => Answer { line: 1, value: answer.bytes }))
+  var splitter = Splitter.new(dialect), out = List<u8>()
+  for chunk in [some(line.bytes), none] {
+    splitter.add(chunk)
+    while splitter.next() {
+      answers = routes.map(_ => Answer { line: 1, value: answer.bytes })
+      put_record(edit out, splitter.record(), routes, answers, added.map(value => copy value.bytes))
+    }
   }
 
   out.utf8_lossy()
@@ -29,4 +37,24 @@ test "a value that comes back unchanged keeps its spelling" {
 test "an empty answer doesn't turn a record into an empty line" {
   expect rebuilt("a\n", [0], "") == "\"\"\n"
   expect rebuilt("a,b\n", [0, 1], "") == ",\n"
+}
+
+test "new fields go before the line ending, if there is one" {
+  ending = each("\n", "\r\n", "")
+  expect rebuilt("a,\"b\"{ending}", [0], "x", ["", "y"]) == "x,\"b\",,y{ending}"
+}
+
+test "a carriage return that's data stays in its field" {
+  expect rebuilt("a\r\r\nb\r", [], "", ["x"]) == "a\r,x\r\nb\r,x"
+}
+
+test "a new field is quoted only if it has to be" {
+  expect rebuilt("\"a\"\n", [], "", [" \t\u{feff}", ",", "5\"", "\n", "\r"])
+    == "\"a\", \t\u{feff},\",\",\"5\"\"\",\"\n\",\"\r\"\n"
+  expect rebuilt("a\n", [], "", ["\"", "b\rc"], Dialect { has_quotes: false }) == "a,\",b\rc\n"
+}
+
+test "an empty answer for the only field is spelled as it would be without new fields" {
+  expect rebuilt("a\n", [0], "", ["x"]) == "\"\",x\n"
+  expect rebuilt("a\n", [0], "", [""], Dialect { has_quotes: false }) == ",\n"
 }

@@ -42,8 +42,8 @@ proof fn changes_make_a_row(record: Record, routes: [Route], answers: [Answer], 
 
   spec row = changed_row(record, routes, changes)
   claim spliced(record.bytes, 0, changes) == row.bytes(record.dialect)
-  claim is_answered(record, row, routes, answers)
-  claim vanishes(record, answers) or row.is_valid(record.dialect, record.line == 1)
+  claim is_answered(record, row, routes, answers, [])
+  claim vanishes(record, answers, []) or row.is_valid(record.dialect, record.line == 1)
 
   records.a_record_is_its_row(record)
   changes_go_in_place(record.row().fields, routes, changes)
