@@ -87,10 +87,7 @@ fn resolve(choices: [Choice], headings: [List<u8>]?) -> List<Route> {
       every j in i + 1..routes.size { routes[i].field != routes[j].field }
     }
 
-    field = find_field(choice.column, headings) catch mistake {
-      fail BadColumn { column: choice.column, mistake }
-    }
-
+    field = field_named(choice.column, headings)
     if routes.any(route => route.field == field) {
       fail BadColumn { column: choice.column, mistake: :chosen_twice }
     }
@@ -100,6 +97,12 @@ fn resolve(choices: [Choice], headings: [List<u8>]?) -> List<Route> {
 
   routes.sort_by(route => route.field)
   routes
+}
+
+pub fn field_named(column: ColumnName, headings: [List<u8>]?) -> Size {
+  claim if succeeds { is_name_of(column, result, headings) }
+
+  find_field(column, headings) catch mistake { fail BadColumn { column, mistake } }
 }
 
 // A number always means a position, even if a heading is spelled the same.
@@ -140,7 +143,7 @@ spec fn is_route_for(choice: Choice, route: Route, headings: [List<u8>]?) -> Boo
 }
 
 // A field is named by its number, or by a heading that isn't empty.
-spec fn is_name_of(column: [u8], field: Int, headings: [List<u8>]?) -> Bool {
+pub spec fn is_name_of(column: [u8], field: Int, headings: [List<u8>]?) -> Bool {
   if column.is_empty() { return false }
   if every byte in column { '0' <= byte <= '9' } { return column.parse_digits(10) == field + 1 }
 
