@@ -5,7 +5,8 @@ import io
 import tasks
 import ./fields { Dialect }
 import ./filters { Answers, Declared, Interrupted, Pool }
-import ./records { Splitter }
+import ./layout { Layout }
+import ./records { Record, Splitter }
 import ./selection { Choice, Selection }
 import ./spool { Spool }
 import ./stitch { Unwritable }
@@ -14,6 +15,7 @@ pub data Job {
   dialect: Dialect,
   has_header: Bool,
   choices: List<Choice>,
+  layout: Layout,  // It's as it is before the first record, and each pass follows a copy.
   filters: List<Declared>,
   memory_bytes: Size,
 }
@@ -50,7 +52,7 @@ fn Job.ask_filters(
   // No filter is dropped on the way, so every one of them has ended well.
   claim if succeeds { result.count() == (old pool).count() }
 
-  var splitter = Splitter.new(@dialect)
+  var splitter = Splitter.new(@dialect), layout = copy @layout
   loop {
     chunk: List<u8>? = match pool.serve_during(() => read_chunk(edit input)) {
       :chunk(bytes) => bytes
@@ -62,6 +64,9 @@ fn Job.ask_filters(
     while splitter.next() {
       record = splitter.record()
       for route in selection.routes_of(record) { pool.ask(route.filter, record.value(route.field)) }
+      if layout.admit(record) is :body {
+        for lookup in layout.lookups { pool.ask_together(lookup.filter, lookup.values_in(record)) }
+      }
     }
 
     waiting.add(chunk else break)
@@ -89,7 +94,7 @@ fn Job.rebuild(
   // If an answer may yet be refused, the table is held back, so that half of it is never printed.
   // One that's like a byte-order mark needs no such care, since it's refused in the first record.
   var held: Spool? = if answers.are_doubtful() { Spool.new(@memory_bytes) } else { none }
-  var splitter = Splitter.new(@dialect), out = List<u8>()
+  var splitter = Splitter.new(@dialect), layout = copy @layout, out = List<u8>()
   loop {
     // Nothing is carried over from one chunk to the next.
     invariant out.is_empty()
@@ -103,7 +108,8 @@ fn Job.rebuild(
       record = splitter.record()
       routes = selection.routes_of(record)
       given = routes.map(route => answers.answer_to(route.filter, record.value(route.field)))
-      stitch.put_record(edit out, record, routes, given, []) catch unwritable {
+      added = values_added_to(record, edit layout, edit answers)
+      stitch.put_record(edit out, record, routes, given, added) catch unwritable {
         fail answers.refusal(unwritable.filter, unwritable.bad)
       }
 
@@ -118,6 +124,19 @@ fn Job.rebuild(
   while table.next() is some(piece) {
     allow_interruption()
     publish(piece)
+  }
+}
+
+// Returns what the fields after the next record's own have to say.
+fn values_added_to(record: Record, edit layout: Layout, edit answers: Answers) -> List<List<u8>> {
+  match layout.admit(record) {
+    :unchanged => []
+    :header => layout.names()
+    :body => {
+      parts =
+        layout.lookups.map(lookup => answers.parts_for(lookup.filter, lookup.values_in(record)))
+      layout.added_to(record, parts)
+    }
   }
 }
 

@@ -1,4 +1,4 @@
-// pipefield [FILE] -f COLUMNS COMMAND... [-o FILE]
+// pipefield [FILE] [-f COLUMNS COMMAND]... [-a COLUMNS NAMES COMMAND]... [-o FILE]
 import cli
 import exec
 import io
@@ -9,6 +9,7 @@ import tasks
 import ./fields { Dialect }
 import ./filters { Declared, FilterFailed, Interrupted, Pool }
 import ./job { Job }
+import ./layout { Addition, BadName, Layout, LongRecord }
 import ./messages
 import ./records { Malformed }
 import ./selection { BadColumn, Choice, ColumnName, ShortRecord }
@@ -19,12 +20,20 @@ data Options {
   file: cli.FileOrDash?,                // the table (default: standard input)
   filters: List<(Columns, Text)>,       // send columns, such as 2 or 2,5, through a shell command
   pure_filters: List<(Columns, Text)>,  // the same, but send each distinct value only once
+  adders: List<Adder>,                  // add new columns
   output: cli.FileOrDash?,              // where to publish the table
   header: Bool,                         // leave the first record alone, and let it name the columns
   delimiter: Delimiter = ",",           // one character, or "tab"
   no_quotes: Bool,                      // treat " as an ordinary character
   buffer: ByteCount = "4M",             // memory for each queue, beyond which it moves to $TMPDIR
-} where filters.size + pure_filters.size > 0, "at least one --filter or --pure is needed"
+}
+  where filters.size + pure_filters.size + adders.size > 0,
+    "at least one --filter, --pure, --add or --add-pure is needed"
+
+// Both kinds are in one list, since new columns follow the order of the command line.
+type Adder =
+  | add(Columns, Names, Text)       // send columns together, and put the answers in new ones
+  | add_pure(Columns, Names, Text)  // the same, but send each distinct line only once
 
 Options is cli.Cli {
   file as "FILE",
@@ -36,9 +45,15 @@ Options is cli.Cli {
   buffer as "--buffer SIZE"
 }
 
+Adder is cli.Cli {
+  add as "-a --add COLUMNS NAMES COMMAND", add_pure as "-A --add-pure COLUMNS NAMES COMMAND"
+}
+
 type Columns = Text
   where parse_columns(it) is not none,
     "has an empty name in COLUMNS (to choose a column with no heading, give its number)"
+
+type Names = Text where parse_columns(it) is not none, "has an empty name in NAMES"
 
 type Delimiter = Text
   where parse_delimiter(it) is not none,
@@ -71,11 +86,31 @@ fn job_for(options: Options) -> Job {
     }
   }
 
+  var additions = List<Addition>()
+  for adder in options.adders {
+    (:add(columns, names, command) | :add_pure(columns, names, command)) = adder
+    addition = Addition {
+      columns: parse_columns(columns) else panic("its type checks it"),
+      names: parse_columns(names) else panic("its type checks it"),
+      filter: declared.size,
+    }
+
+    declared.push(Declared {
+      command,
+      is_pure: adder is :add_pure(_, _, _),
+      parts: addition.names.size,
+    })
+
+    additions.push(addition)
+  }
+
   delimiter = parse_delimiter(options.delimiter) else panic("its type checks it")
+  dialect = Dialect { delimiter, has_quotes: not options.no_quotes }
   Job {
-    dialect: Dialect { delimiter, has_quotes: not options.no_quotes },
+    dialect,
     has_header: options.header,
     choices,
+    layout: Layout.new(additions, dialect, options.header),
     filters: declared,
     memory_bytes: parse_size(options.buffer) else panic("its type checks it"),
   }
@@ -90,8 +125,9 @@ fn run(options: Options) {
   claim before Disk.publish(_, _, _) { Job.run returned _ }
   claim if succeeds { Job.run returned _ }
 
+  planned = job_for(options)
   io.save_or_print(options.output?.path(), add => {
-    job_for(options).run(io.reader_or_stdin(options.file?.path()), piece => publish(piece, add))
+    planned.run(io.reader_or_stdin(options.file?.path()), piece => publish(piece, add))
   })
 }
 
@@ -108,6 +144,8 @@ fn run_and_report(options: Options) -> u8 {
       _ if tasks.is_canceled() => 3  // The signal explains it.
       FilterFailed(e) => report(1, messages.for_filter(e))
       BadColumn(e) => report(2, messages.for_column(e))
+      BadName(e) => report(2, messages.for_name(e))
+      LongRecord(e) => report(2, messages.for_long_record(e))
       ShortRecord(e) => report(2, messages.for_short_record(e))
       Malformed(e) => report(2, messages.for_malformed(e))
       io.Error(e) => report(3, e.unquoted())

@@ -15,6 +15,15 @@ fn shell() -> u8 {
     name if Reply.from_name(name) is some(reply) => lines.map(_ => concat([reply.line, "\n"]))
     "upper" | "upper-and-fail" => lines.map(line => line.upper_ascii())
     "number" => List.filled_by(lines.size, index => concat(["{index + 1}:", lines[index]]))
+    "count" => List.filled_by(lines.size, index => concat(["{index + 1}\n"]))
+    "place" => List.filled_by(lines.size, index => {
+      (city, street) = lines[index].trim_end().cut('\t')
+      concat(["{index + 1}\t", street else panic("there are two parts"), "/", city, "\n"])
+    })
+    "backward" => lines.reversed()
+    "unknown" => lines.map(line => if line.starts_with("none") { copy "\n".bytes } else { line })
+    "join-oak" => lines.map(line => line.replace("Oak Rd\t", "Oak Rd "))
+    "tab-after-c" => lines.map(line => line.replace("c", `c\t`))
     "drop" => copy lines[1..]
     "add" => lines + [copy "extra".bytes]
     "mark" => lines.map(line => concat(["\u{feff}", line]))
@@ -256,6 +265,121 @@ test "a pure filter gets each value once, however it's quoted and whichever colu
   })
 }
 
+test "fields are looked up together, as they were in the input, and the answers get new columns"
+    with scenarios {
+  shops = "id,street,city\r\n1,\"4 Elm St, Flat 2\",Leeds\r\n2,\"9 Oak Rd\",York\r\n"
+    + "3,9 Oak Rd,Leeds\r\n4,9 Oak Rd,York\r\n"
+  with_tool(() => {
+    expect run_command("-H -A city,street n,place place -f city upper", shops) == printed(
+      "id,street,city,n,place\r\n"
+        + "1,\"4 Elm St, Flat 2\",LEEDS,1,\"4 Elm St, Flat 2/Leeds\"\r\n"
+        + "2,\"9 Oak Rd\",YORK,2,9 Oak Rd/York\r\n"
+        + "3,9 Oak Rd,LEEDS,3,9 Oak Rd/Leeds\r\n"
+        + "4,9 Oak Rd,YORK,2,9 Oak Rd/York\r\n"
+    )
+    expect run_command("-a 1 x cat -f 1 upper -p 1 cat", "a\n")
+      == refused(2, "column '1' is chosen more than once")
+  })
+}
+
+test "new columns follow the command line, and a short record is filled up" with scenarios {
+  with_tool(() => {
+    expect run_command("-a 1 x count -A 1 y count -a 1,1 z,w backward", "a,1,2\n\nb\na,3")
+      == printed("a,1,2,1,1,a,a\n\nb,,,2,2,b,b\na,3,,3,1,a,a")
+    expect run_command("--add-pure 1 x count --add 1 y count", "a\na\n")
+      == printed("a,1,1\na,1,2\n")
+  })
+}
+
+test "a part can hold anything, and an empty line leaves every part empty" with scenarios {
+  with_tool(() => {
+    expect run_command(
+      `-H -A a,b 'c,say "d"' unknown`,
+      "a,b\np\tq,r\np,q\tr\n\"x\ny\",\"5\"\"\"\nnone,1\n",
+    )
+      == printed(
+        "a,b,c,\"say \"\"d\"\"\"\np\tq,r,p\tq,r\np,q\tr,p,q\tr\n"
+          + "\"x\ny\",\"5\"\"\",\"x\ny\",\"5\"\"\"\nnone,1,,\n"
+      )
+  })
+}
+
+test "a header gains the names even if no record follows, but an empty table doesn't"
+    with scenarios {
+  with_tool(() => {
+    expect run_command("-H -a a x,y cat", "\u{feff}a") == printed("\u{feff}a,x,y")
+    expect run_command("-H -d ';' -a a 'x;y' cat", "\na\r\n\n") == printed("\na;\"x;y\"\r\n\n")
+    for table in ["", "\u{feff}", "\n\r\n"] {
+      expect run_command("-H -a a x cat", table) == printed(table)
+    }
+  })
+}
+
+test "a tab is data in an answer that overwrites, and separates parts in one that adds"
+    with scenarios {
+  wrong_parts = "has the wrong number of parts (it needs one for each name, with tabs between them)"
+  with_tool(() => {
+    expect run_command("-f 1 two_parts -a 1 x,y two_parts", "c\n") == printed("a\tb,a,b\n")
+    expect run_command("-a 1 x two_parts", "c\n")
+      == refused(1, "filter 'two_parts' gave an answer, on its line 1, that {wrong_parts}")
+    expect run_command(
+      "-H -a street,city lat,lon join-oak",
+      "street,city\nElm St,Leeds\nOak Rd,York\n",
+    ) == refused(1, "filter 'join-oak' gave an answer, on its line 2, that {wrong_parts}")
+  })
+}
+
+test "without quotes, a part that needs them is refused, even if it equals its value"
+    with scenarios {
+  needs_quotes = "has the delimiter or a line break, which needs quotes"
+  with_tool(() => {
+    expect run_command("--no-quotes -d tab -a 1 x tab-after-c", "a\tb\nc\td\n")
+      == refused(1, "filter 'tab-after-c' gave an answer, on its line 2, that {needs_quotes}")
+    expect run_command("--no-quotes -A 1 x cat", "a,b\na,b\nc\r,d\n")
+      == refused(1, "filter 'cat' gave an answer, on its line 2, that {needs_quotes}")
+  })
+}
+
+test "a table that doesn't fit its new columns is refused" with scenarios {
+  with_tool(
+    () => for output in ["", "-o out"] {
+      expect run_command("-H -a city code cat {output}", "id,city\n1,Leeds\n2,York,extra\n")
+        == refused(2, "line 3: the record has more fields than the first: 3, not 2")
+      expect run_command("-H -a city code cat {output}", "id,city\n1,Leeds\n2\n")
+        == refused(2, "line 3: the record has 1 field, but column 2 is chosen")
+      expect run_command("-H -A city code cat {output}", "city,\"code\"\nLeeds,L\n")
+        == refused(2, "the new name 'code' is already in the header")
+      expect run_command("-H -a city code cat {output}", "city,code\rLeeds,L\r")
+        == refused_for_carriage_return(1)
+      expect read_file("out") == "old"
+    }
+  )
+}
+
+test "running a job twice never doubles its columns" with scenarios {
+  with_tool(() => {
+    job = `people -H -a name '"big"' upper -o people`
+    expect run_command(job) == printed("")
+    expect run_command(job) == refused(2, `the new name '"big"' is already in the header`)
+    expect read_file("people") == "name,city,\"\"\"big\"\"\"\nann,\"rome, it\",ANN\nbob,oslo,BOB\n"
+  })
+}
+
+// There's no file called nobody, and no folder called nowhere.
+test "a wrong name is refused before any file is opened" with scenarios {
+  with_tool(() => {
+    for option in ["-a 1 ''", "-A 1 x,", "-a 1 ,x", "-H -A 1 x,,y", "-a 1, x", "-A '' x"] {
+      expect_empty_name("nobody -o nowhere/out {option} cat", "")
+    }
+
+    expect run_command("nobody -o nowhere/out -a 1 x cat -A 1 y,x cat")
+      == refused(2, "the new name 'x' is given twice")
+    expect run_command("nobody -H --no-quotes -d : -a 1 x:y cat")
+      == refused(2, "the new name 'x:y' has the delimiter or a line break, which needs quotes")
+    expect run_command("--no-quotes -d : -a 1 x:y cat", "a\n") == printed("a:a\n")
+  })
+}
+
 fn file_names() -> List<Text> {
   main_host().run_function(() => io.list_names(".") catch e { panic("can't list the files: {e}") })
 }
@@ -306,6 +430,7 @@ table Reply  | line: Str   | value: Str {
   comma      | "a,b"       | "a,b"
   line_feed  | `a\nb`      | "a\nb"
   return_key | `a\r`       | "a\r"
+  two_parts  | "a\tb"      | "a\tb"
   marker     | "\u{feff}a" | "\u{feff}a"
 }
 

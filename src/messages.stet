@@ -1,6 +1,7 @@
 // What the user is told when a filter or the table is at fault.
 import exec
 import ./filters { Fault, FilterFailed }
+import ./layout { BadName, LongRecord }
 import ./records { Malformed }
 import ./selection { BadColumn, ShortRecord }
 
@@ -37,6 +38,14 @@ fn for_status(status: exec.ExitStatus) -> Text {
 
 pub fn for_column(bad: BadColumn) -> Text {
   "column '{bad.column.utf8_lossy()}' {bad.mistake.message}"
+}
+
+pub fn for_name(bad: BadName) -> Text {
+  "the new name '{bad.name.utf8_lossy()}' {bad.mistake.message}"
+}
+
+pub fn for_long_record(long: LongRecord) -> Text {
+  "line {long.line}: the record has more fields than the first: {long.fields}, not {long.width}"
 }
 
 pub fn for_short_record(short: ShortRecord) -> Text {
