@@ -15,7 +15,7 @@ pub data Job {
   dialect: Dialect,
   has_header: Bool,
   choices: List<Choice>,
-  layout: Layout,  // It's as it is before the first record, and each pass follows a copy.
+  layout: Layout?,  // It's none unless columns are added. Each pass follows a copy.
   filters: List<Declared>,
   memory_bytes: Size,
 }
@@ -64,15 +64,18 @@ fn Job.ask_filters(
     while splitter.next() {
       record = splitter.record()
       for route in selection.routes_of(record) { pool.ask(route.filter, record.value(route.field)) }
-      if layout.admit(record) is :body {
-        for lookup in layout.lookups { pool.ask_together(lookup.filter, lookup.values_in(record)) }
-      }
+      if edit layout is some(columns) { ask_lookups(record, edit columns, edit pool) }
     }
 
     waiting.add(chunk else break)
   }
 
   pool.finish()
+}
+
+fn ask_lookups(record: Record, edit layout: Layout, edit pool: Pool) {
+  if layout.admit(record) is not :body { return }
+  for lookup in layout.lookups { pool.ask_together(lookup.filter, lookup.values_in(record)) }
 }
 
 // A read that's canceled loses nothing.
@@ -108,7 +111,12 @@ fn Job.rebuild(
       record = splitter.record()
       routes = selection.routes_of(record)
       given = routes.map(route => answers.answer_to(route.filter, record.value(route.field)))
-      added = values_added_to(record, edit layout, edit answers)
+      added: List<List<u8>> = if edit layout is some(columns) {
+        values_added_to(record, edit columns, edit answers)
+      } else {
+        []
+      }
+
       stitch.put_record(edit out, record, routes, given, added) catch unwritable {
         fail answers.refusal(unwritable.filter, unwritable.bad)
       }
@@ -130,7 +138,7 @@ fn Job.rebuild(
 // Returns what the fields after the next record's own have to say.
 fn values_added_to(record: Record, edit layout: Layout, edit answers: Answers) -> List<List<u8>> {
   match layout.admit(record) {
-    :unchanged => []
+    :empty_line => []
     :header => layout.names()
     :body => {
       parts =

@@ -17,7 +17,7 @@ fn pieces_for(table: Str, output: Str, is_pure: Bool, memory_bytes: Size) -> Lis
     dialect: Dialect {},
     has_header: false,
     choices: [Choice { column: "1".bytes, filter: 0 }],
-    layout: Layout.new([], Dialect {}, false),
+    layout: none,
     filters: [Declared { command: "filter", is_pure }],
     memory_bytes,
   }

@@ -18,8 +18,7 @@ pub table NameMistake | message: Str {
 pub data BadName { name: List<u8>, mistake: NameMistake }
 pub data LongRecord { line: Int, fields: Size, width: Size }
 
-// An empty line gains nothing, and nor does any record if no columns are added.
-pub type Role = unchanged | header | body
+pub type Role = empty_line | header | body
 
 // It follows one pass through the table. `width` is none until the first record has been seen, and
 // there are no lookups until the header has, if there is one.
@@ -42,7 +41,7 @@ pub fn Layout.new(additions: [Addition], dialect: Dialect, has_header: Bool) -> 
 
 // Checks that the table's next record fits, and returns what it is to the new columns.
 pub fn Layout.admit(edit self, record: Record) -> Role {
-  if @additions.is_empty() or record.fields.is_empty() { return :unchanged }
+  if record.fields.is_empty() { return :empty_line }
 
   size = record.fields.size
   if @width is none and @has_header {

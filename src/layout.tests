@@ -21,7 +21,7 @@ fn gains(input: Str, additions: [(Str, Str)], has_header: Bool = false) -> List<
   while splitter.next() {
     record = splitter.record()
     added: List<List<u8>> = match layout.admit(record) {
-      :unchanged => []
+      :empty_line => []
       :header => layout.names()
       :body => layout.added_to(record, layout.lookups.map(lookup => lookup.values_in(record)))
     }
@@ -47,15 +47,13 @@ test "a record is filled up to the width of the first, header or not" {
   expect gains("a,b,c\nd\n", [("1", "x")], true) == ["<x>", "<><><d>"]
 }
 
-test "a record that's longer than the first is refused, but only if columns are added" {
+test "a record that's longer than the first is refused" {
   has_header = each(false, true)
   expect gains("a,b\nc\n\nd,e,\n", [("1", "x")], has_header) fails LongRecord {
     line: 4,
     fields: 3,
     width: 2,
   }
-
-  expect gains("a\nb,c\n", [], has_header) == ["", ""]
 }
 
 test "a record that lacks a column that's read is refused" {

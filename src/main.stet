@@ -110,7 +110,11 @@ fn job_for(options: Options) -> Job {
     dialect,
     has_header: options.header,
     choices,
-    layout: Layout.new(additions, dialect, options.header),
+    layout: if additions.is_empty() {
+      none
+    } else {
+      Layout.new(additions, dialect, options.header)
+    },
     filters: declared,
     memory_bytes: parse_size(options.buffer) else panic("its type checks it"),
   }

@@ -356,6 +356,12 @@ test "a table that doesn't fit its new columns is refused" with scenarios {
   )
 }
 
+test "a record may be longer than the first if no columns are added" with scenarios {
+  with_tool(() => {
+    expect run_command("-f 1 upper", "a\nb,c\n") == printed("A\nB,c\n")
+  })
+}
+
 test "running a job twice never doubles its columns" with scenarios {
   with_tool(() => {
     job = `people -H -a name '"big"' upper -o people`
