@@ -42,7 +42,8 @@ pub fn line_with_parts(values: [List<u8>]) -> List<u8> {
   line
 }
 
-fn put_escaped(edit out: List<u8>, value: [u8]) {
+// This and `unescape` run for every value, and tiny ones take longer if they aren't inlined.
+inline fn put_escaped(edit out: List<u8>, value: [u8]) {
   claim out == old out + escaped(value)
 
   for at, byte in value {
@@ -93,7 +94,7 @@ fn without_ending(line: [u8]) -> [u8] {
   line.strip_suffix("\r\n") else line.strip_suffix("\n") else line
 }
 
-fn unescape(text: [u8]) -> List<u8>? {
+inline fn unescape(text: [u8]) -> List<u8>? {
   claim (result is not none) == is_well_formed(text)
   claim if result is some(found) { found == unescaped(text) }
 

@@ -102,7 +102,8 @@ pub spec fn Exchange.sent_after(self, question: [u8]) -> [List<u8>] {
   if @is_pure and @sent.has(question) { @sent } else { @sent + [question] }
 }
 
-fn Exchange.queue(edit self, question: [u8]) {
+// This and `look_up` run for every value, and tiny ones take longer if they aren't inlined.
+inline fn Exchange.queue(edit self, question: [u8]) {
   spec is_repeat = (old @is_pure) and (old @distinct_questions).has(question)
   claim @sent == (old self).sent_after(question)
   claim if succeeds {
@@ -204,7 +205,7 @@ pub fn Exchange.parts_for(edit self, values: [List<u8>]) -> List<List<u8>> {
   escaping.read_parts(answer.value, count) else panic("the answers were checked")
 }
 
-fn Exchange.look_up(edit self, question: [u8]) -> Answer {
+inline fn Exchange.look_up(edit self, question: [u8]) -> Answer {
   claim if succeeds { @has_answered(old self, question, result) }
   claim @sent == old @sent and @output() == (old self).output() and @is_pure == old @is_pure
 

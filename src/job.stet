@@ -98,6 +98,7 @@ fn Job.rebuild(
   // One that's like a byte-order mark needs no such care, since it's refused in the first record.
   var held: Spool? = if answers.are_doubtful() { Spool.new(@memory_bytes) } else { none }
   var splitter = Splitter.new(@dialect), layout = copy @layout, out = List<u8>()
+  var added = List<List<u8>>()  // Making it for each record would slow down runs that add nothing.
   loop {
     // Nothing is carried over from one chunk to the next.
     invariant out.is_empty()
@@ -111,10 +112,8 @@ fn Job.rebuild(
       record = splitter.record()
       routes = selection.routes_of(record)
       given = routes.map(route => answers.answer_to(route.filter, record.value(route.field)))
-      added: List<List<u8>> = if edit layout is some(columns) {
-        values_added_to(record, edit columns, edit answers)
-      } else {
-        []
+      if edit layout is some(columns) {
+        added = values_added_to(record, edit columns, edit answers)
       }
 
       stitch.put_record(edit out, record, routes, given, added) catch unwritable {
