@@ -459,6 +459,14 @@ type Treatments = List<Treatment> where 1 <= it.size <= 3
 type Width = Int where 1 <= it <= 4
 type Row { cells: [Cell; 4], width: Width, ending: Ending }
 
+// A filter that adds columns. It numbers its lines, and so has a name for each column that it
+// reads, unless it gives one reply to everything, for one name or two.
+type Extension { columns: Indexes, is_pure: Bool, reply: Reply?, has_two_names: Bool }
+
+type Index = Int where 0 <= it <= 2
+type Indexes = List<Index> where 1 <= it.size <= 3
+type Extensions = List<Extension> where it.size <= 3
+
 type Trial {
   separator: Separator,
   has_quotes: Bool,
@@ -470,13 +478,15 @@ type Trial {
   has_last_ending: Bool,
   treatments: Treatments,
   reply: Reply,
+  extensions: Extensions,
+  long_row: u8,  // If there are extensions, any other row is cut down to the first's width.
 }
 
 // A field as it's written, and what it says.
 data Written { spelling: Text, value: Text }
 data Line { fields: List<Written>, ending: Text }
 
-type Refusal = carriage_return | short_record | unwritable
+type Refusal = carriage_return | short_record | long_record | unwritable | wrong_parts
 
 fn Trial.arguments(self) -> Text {
   var arguments = "{@separator.option}"
@@ -488,17 +498,36 @@ fn Trial.arguments(self) -> Text {
     (:number_once, "-p", "number"),
     (Treatment.reply, "-f", @reply.name),
   ] {
-    columns = [2, 0, 1]
-      .filter(at => @treatments.get(at) == treatment)
-      .map(at => if @has_header { "{["x", "2", "z"][at]}" } else { "{at + 1}" })
-    if columns.size > 0 { arguments.add(" {option} {columns.join(",")} {command}") }
+    columns = [2, 0, 1].filter(at => @treatments.get(at) == treatment)
+    if columns.size > 0 { arguments.add(" {option} {@list_of(columns)} {command}") }
+  }
+
+  for index, extension in @extensions {
+    option = if extension.is_pure { "-A" } else { "-a" }
+    columns = @list_of(extension.columns.map(at => Int(at)))
+    command = extension.reply?.name else "number"
+    arguments.add(" {option} {columns} {extension.names(index).join(",")} {command}")
   }
 
   arguments
 }
 
+fn Trial.list_of(self, columns: [Int]) -> Text {
+  columns.map(at => if @has_header { "{["x", "2", "z"][at]}" } else { "{at + 1}" }).join(",")
+}
+
+fn Extension.names(self, index: Int) -> List<Text> {
+  count = if @reply is none { @columns.size } else if @has_two_names { 2 } else { 1 }
+  List.filled_by(count, at => "new{index}.{at}")
+}
+
 fn Trial.needed_width(self) -> Int {
-  (@treatments.find_last_where(treatment => treatment != :keep) else -1) + 1
+  var last: Int = @treatments.find_last_where(treatment => treatment != :keep) else -1
+  for extension in @extensions {
+    for at in extension.columns { last = max(last, at) }
+  }
+
+  last + 1
 }
 
 fn Trial.filled(self, text: Str) -> Text {
@@ -508,7 +537,11 @@ fn Trial.filled(self, text: Str) -> Text {
 fn Trial.lines(self) -> List<Line> {
   var lines = List<Line>()
   for index, row in @rows {
-    width = if index == @short_row { row.width } else { max(row.width, @needed_width()) }
+    var width = if index == @short_row { row.width } else { max(row.width, @needed_width()) }
+    if @extensions.size > 0 and index != @long_row {
+      width = min(width, @width_of(lines) else width)
+    }
+
     var fields = row.cells[..width].map(cell => Written {
       spelling: @filled(if @has_quotes { cell.spelling } else { cell.unquoted }),
       value: @filled(if @has_quotes { cell.value } else { cell.unquoted }),
@@ -525,11 +558,18 @@ fn Trial.lines(self) -> List<Line> {
   lines
 }
 
-// All that comes before the first row.
-fn Trial.preamble(self) -> Text {
+// The first record's width, if there is one yet.
+fn Trial.width_of(self, lines: [Line]) -> Int? {
+  if @has_header { return 3 }
+  (try lines.first_where(line => line.fields.size > 0)).fields.size
+}
+
+// All that comes before the first row, with these names after the header's own.
+fn Trial.preamble(self, names: [Text] = []) -> Text {
   var text = "{if @first_line_is_empty { "\n" } else { "" }}"
   if @has_header {
-    text.add(@filled(if @has_quotes { "\"x\"|y|z\n" } else { "x|y|z\r\n" }))
+    added = names.map(name => "|{name}").join("")
+    text.add(@filled(if @has_quotes { "\"x\"|y|z{added}\n" } else { "x|y|z{added}\r\n" }))
   }
 
   needs_mark = text == "" and @rows.first() is some(row) and row.cells[0] == :marked
@@ -558,7 +598,16 @@ fn Trial.output(self) -> Text {
   lines = @lines()
   if lines.any(line => 0 < line.fields.size < @needed_width()) { fail Refusal.short_record }
 
-  var text = @preamble(), count = 0, sent_once = List<Text>()
+  width = @width_of(lines) else 0
+  if @extensions.size > 0 and lines.any(line => line.fields.size > width) {
+    fail Refusal.long_record
+  }
+
+  var names = List<Text>()
+  for index, extension in @extensions { names.append(extension.names(index)) }
+
+  var sent = @extensions.map(_ => List<List<Text>>())
+  var text = @preamble(names), count = 0, sent_once = List<Text>()
   for line in lines {
     for at, field in line.fields {
       if at > 0 { text.add(@separator.text) }
@@ -578,10 +627,46 @@ fn Trial.output(self) -> Text {
       text.add(@spelling_for(answer, field, is_first: text == "", is_alone: line.fields.size == 1))
     }
 
+    if @extensions.size > 0 and line.fields.size > 0 {
+      text.add(@separator.text.repeat(width - line.fields.size))
+      for index, extension in @extensions {
+        for part in extension.answer_to(line, edit sent[index]) {
+          text.add("{@separator.text}{@new_field_for(part)}")
+        }
+      }
+    }
+
     text.add(line.ending)
   }
 
   text
+}
+
+// `sent` has the values on each line that the filter has had so far.
+fn Extension.answer_to(self, line: Line, edit sent: List<List<Text>>) -> List<Text> {
+  if @reply is some(reply) {
+    count = @names(0).size
+    parts = reply.value.split('\t').map(part => "{part}")
+    if reply == :nothing { return List.filled(count, "") }
+    if parts.size != count { fail Refusal.wrong_parts }
+    return parts
+  }
+
+  values = @columns.map(at => line.fields[at].value)
+  if not (@is_pure and sent.has(values)) { sent.push(values) }
+  number = (sent.find_last_where(earlier => earlier == values) else panic("it's there")) + 1
+  ["{number}:{values[0]}"] + values[1..]
+}
+
+fn Trial.new_field_for(self, part: Str) -> Text {
+  has_separator = part.contains(@separator.text) or part.contains("\n")
+  if not @has_quotes {
+    if has_separator or part.ends_with("\r") { fail Refusal.unwritable }
+    return part
+  }
+
+  is_quoted = has_separator or part.contains("\"") or part.contains("\r")
+  if is_quoted { "\"{part.replace("\"", "\"\"")}\"" } else { part }
 }
 
 // The rules under "Answers" in NOTES.md.
@@ -610,7 +695,7 @@ fn Trial.check(self, buffer: u8) {
 
   outcome = run_command("--buffer {buffer} {@arguments()}", @input())
   expected = @output() catch refusal {
-    expect outcome.exit_code == if refusal == :unwritable { 1 } else { 2 }
+    expect outcome.exit_code == if refusal is :unwritable | :wrong_parts { 1 } else { 2 }
     expect outcome.stdout == ""
     return
   }
@@ -619,7 +704,17 @@ fn Trial.check(self, buffer: u8) {
 }
 
 test "the whole program matches a simple model" (trial: Trial, buffer: u8) with scenarios {
-  with_tool(() => trial.check(buffer))
+  with_tool(() => Trial { ..trial, extensions: [] }.check(buffer))
+}
+
+test "the whole program matches the model when it adds columns" (
+  trial: Trial,
+  first: Extension,
+  buffer: u8,
+) with scenarios {
+  with_tool(
+    () => Trial { ..trial, extensions: [first] + trial.extensions.first_items(2) }.check(buffer)
+  )
 }
 
 test "no table is published once all of its lines end with CR alone" (trial: Trial) with scenarios {
@@ -650,9 +745,19 @@ test "the whole program matches the model for any answer in a table's only field
           has_last_ending,
           treatments: [:reply],
           reply,
+          extensions: [],
+          long_row: 0,
         }
 
         trial.check(100)
+        extension = Extension {
+          columns: [0],
+          is_pure: false,
+          reply: :nothing,
+          has_two_names: false,
+        }
+
+        Trial { ..trial, extensions: [extension] }.check(100)
       }
     }
   )
@@ -662,6 +767,16 @@ test "slow and failing filters and disks give the right table or none" with scen
   with_tool(() => {
     outcome = simulate(() => run_command("people -H -f 1 upper -p 2 number --buffer 4 -o out"))
     whole = "name,city\nANN,\"1:rome, it\"\nBOB,2:oslo\n"
+    expect read_file("out") == whole or (outcome.exit_code != 0 and read_file("out") == "old")
+  })
+}
+
+test "slow and failing filters and disks give the right new columns or no table" with scenarios {
+  with_tool(() => {
+    outcome = simulate(
+      () => run_command("people -H -a 2,1 c,n cat -f 1 upper -A 1 id count --buffer 4 -o out")
+    )
+    whole = "name,city,c,n,id\nANN,\"rome, it\",\"rome, it\",ann,1\nBOB,oslo,oslo,bob,2\n"
     expect read_file("out") == whole or (outcome.exit_code != 0 and read_file("out") == "old")
   })
 }
