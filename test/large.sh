@@ -20,6 +20,33 @@ table Main - | "$PROGRAM" -o actual \
 table High / | cmp actual -
 test "$(wc -l < dates)" = 12
 
+# Each record gains its own values again, however late the answers come.
+table Main - | "$PROGRAM" -o actual \
+  -a 2,1 address,number 'tac | tac' \
+  -f 2 'sed s/Main/High/' \
+  -A 3,4 date,note 'tee dates | tac | tac'
+awk 'BEGIN {
+  for (i = 1; i <= 1000000; i++) {
+    date = sprintf("2026-%02d", i % 12 + 1)
+    printf "%d,\"%d High,\nFlat %d\",%s, \"kept\" as it is,", i, i, i % 9, date
+    printf "\"%d Main,\nFlat %d\",%d,%s,\" \"\"kept\"\" as it is\"\r\n", i, i % 9, i, date
+  }
+}' | cmp actual -
+test "$(wc -l < dates)" = 12
+
+# Nothing is printed if the very last answer has a part too many, or the last record a field.
+code=0
+seq 1000000 | "$PROGRAM" -a 1 x 'sed "\$s/\$/\t/"' > actual 2> err || code=$?
+test "$code" = 1
+test ! -s actual
+grep -q 'on its line 1000000, .* parts' err
+
+code=0
+{ seq 1000000; echo a,b; } | "$PROGRAM" -a 1 x cat > actual 2> err || code=$?
+test "$code" = 2
+test ! -s actual
+grep -q 'line 1000001: .* more fields' err
+
 # Without quotes, these answers are judged only beside their values, so the table is held back. It
 # comes out whole, or not at all if the very last answer is refused.
 seq 1000000 | sed 's/$/,b\r,c/' > returns
@@ -40,5 +67,6 @@ grep -q 'carriage return' err
 # One field of 50 MB.
 { printf 'a,"'; head -c 50000000 /dev/zero | tr '\0' x; printf '",b\n'; } > wide
 "$PROGRAM" wide -f 2 'tr x y' | tr y x | cmp wide -
+test "$("$PROGRAM" wide -a 2,2 c,d cat | wc -c)" = 150000009
 
 test -z "$(ls -A spools)"

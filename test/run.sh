@@ -31,6 +31,25 @@ expect_exit 2 "$PROGRAM" in -H -f 1 'touch started; cat' -p b, 'touch started; c
 expect_text err empty
 test ! -e started
 
+# Nor does a new name that's empty, given twice or can't be written.
+for names in y, x y:z; do
+  expect_exit 2 "$PROGRAM" in -H --no-quotes -d : -a 1 x 'touch started; cat' -A 1 "$names" cat
+  test ! -e started
+done
+
+# A filter that adds columns gets a line for each record, or each distinct line if it's pure.
+printf 'street,city\n"Elm\tSt",Leeds\nOak Rd,York\n"Oak Rd",York\n' > shops
+expect_exit 0 "$PROGRAM" shops -H -f city 'tr a-z A-Z' -a city initial 'tee all | cut -c1' \
+  -A city,street n,place "tee distinct | awk -F'\\t' '{ print NR \"\\t\" \$2 \", \" \$1 }'"
+printf 'Leeds\nYork\nYork\n' | cmp all -
+printf 'Leeds\tElm\\tSt\nYork\tOak Rd\n' | cmp distinct -
+{
+  echo 'street,city,initial,n,place'
+  printf '"Elm\tSt",LEEDS,L,1,"Elm\tSt, Leeds"\n'
+  echo 'Oak Rd,YORK,Y,2,"Oak Rd, York"'
+  echo '"Oak Rd",YORK,Y,2,"Oak Rd, York"'
+} | cmp out -
+
 expect_exit 0 "$PROGRAM" --help
 expect_text out usage
 
@@ -42,6 +61,8 @@ for filter in 'head -n 2' 'sed 1d' 'sed 1p' yes 'cat; exit 1' 'cat; kill -9 $$' 
   test ! -s out
   expect_exit 1 "$PROGRAM" numbers -f 1 "$filter" -o table
   test "$(cat table)" = old
+  expect_exit 1 "$PROGRAM" numbers -a 1 x "$filter"
+  test ! -s out
 done
 
 # The count is right here, but a process that's left behind still has the end of the last line.
