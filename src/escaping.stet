@@ -31,9 +31,13 @@ pub fn put_line(edit out: List<u8>, value: [u8]) {
 
 // Returns one line that has each of `values` as a part.
 pub fn line_with_parts(values: [List<u8>]) -> List<u8> {
+  claim result == line_for_parts(values)
+
   var line = List<u8>()
   line.reserve(values.sum(value => value.size + 1))
   for at, value in values {
+    invariant line == tabbed(values[..at])
+
     if at > 0 { line.push('\t') }
     put_escaped(edit line, value)
   }
@@ -82,11 +86,29 @@ pub fn has_parts(line: [u8], count: Size) -> Bool {
 // Returns the `count` values that a line's parts spell, or none if it has another number of parts
 // or a backslash that begins no escape.
 pub fn read_parts(line: [u8], count: Size) -> List<List<u8>>? {
+  // Whatever `line_with_parts` writes reads back as the same values.
+  claim every given: List<List<u8>> {
+    if line == line_for_parts(given) and given.size == count {
+      result is some(found) and found == given
+    }
+  } by {
+    parts_round_trip(given)
+  }
+
+  claim if result is some(found) { found.size == count and are_parts_in(found, line) }
+
   text = without_ending(line)
   if text.is_empty() { return List.filled(count, List<u8>()) }
 
   var values = List<List<u8>>()
-  for part in text.split('\t') { values.push(try unescape(part)) }
+  for part in text.split('\t') {
+    invariant values.size + _rest.remaining().size == text.parts('\t').size
+    invariant _rest.remaining() == text.parts('\t')[values.size..]
+    invariant every i in 0..values.size { values[i] == unescaped(text.parts('\t')[i]) }
+
+    values.push(try unescape(part))
+  }
+
   if values.size == count { values } else { none }
 }
 
@@ -117,9 +139,40 @@ inline fn unescape(text: [u8]) -> List<u8>? {
 
 pub spec fn line_for(value: [u8]) -> [u8] { escaped(value) + ['\n'] }
 
-pub spec fn value_in(line: [u8]) -> [u8] {
-  if line.last() != '\n' { return unescaped(line) }
-  unescaped(line[..line.size - if line.get(line.size - 2) == '\r' { 2 } else { 1 }])
+pub spec fn line_for_parts(values: [List<u8>]) -> [u8] {
+  claim is_one_line(result)
+
+  tabbed(values) + ['\n']
+}
+
+pub spec fn is_one_line(text: [u8]) -> Bool {
+  text.find_where(byte => byte == '\n') == text.size - 1
+}
+
+pub spec fn value_in(line: [u8]) -> [u8] { unescaped(text_of(line)) }
+
+pub spec fn are_parts_in(values: [List<u8>], line: [u8]) -> Bool {
+  if text_of(line).is_empty() {
+    return every value in values { value.is_empty() }
+  }
+
+  parts = text_of(line).parts('\t')
+  values.size == parts.size and every i in 0..parts.size { values[i] == unescaped(parts[i]) }
+}
+
+spec fn text_of(line: [u8]) -> [u8] {
+  if line.last() != '\n' { return line }
+  line[..line.size - if line.get(line.size - 2) == '\r' { 2 } else { 1 }]
+}
+
+// Two records share a pure filter's answer only if they have the same values.
+pub proof fn other_values_make_another_line(values: [List<u8>], others: [List<u8>]) {
+  require values.size == others.size
+
+  claim if line_for_parts(values) == line_for_parts(others) { values == others }
+
+  parts_round_trip(values)
+  parts_round_trip(others)
 }
 
 // A value makes exactly one line, which spells that value.
@@ -135,6 +188,17 @@ spec fn escaped(value: [u8]) -> [u8] {
 
   first = value.first() else return []
   (if letter_for(first) is some(letter) { ['\\', letter] } else { [first] }) + escaped(value[1..])
+}
+
+spec fn tabbed(values: [List<u8>]) -> [u8] {
+  claim every byte in result { byte != '\n' and byte != '\r' }
+
+  last = values.last() else return []
+  if values.size == 1 {
+    escaped(last)
+  } else {
+    tabbed(values[..values.size - 1]) + ['\t'] + escaped(last)
+  }
 }
 
 spec fn is_well_formed(text: [u8]) -> Bool {
@@ -156,4 +220,25 @@ proof fn round_trip(value: [u8]) {
   claim is_well_formed(escaped(value)) and unescaped(escaped(value)) == value
 
   if value.size > 0 { round_trip(value[1..]) }
+}
+
+proof fn parts_round_trip(values: [List<u8>]) {
+  spec parts = tabbed(values).parts('\t')
+  claim text_of(line_for_parts(values)) == tabbed(values)
+  claim if tabbed(values).is_empty() {
+    every value in values { value.is_empty() }
+  }
+
+  claim if values.size > 0 {
+    parts.size == values.size and every i in 0..values.size {
+      is_well_formed(parts[i]) and unescaped(parts[i]) == values[i]
+    }
+  }
+
+  if values.last() is some(last) {
+    spec others = values[..values.size - 1]
+    round_trip(last)
+    parts_round_trip(others)
+    parts_join(tabbed(others), '\t', escaped(last))
+  }
 }

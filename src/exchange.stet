@@ -43,6 +43,7 @@ pub type Exchange {
 }
   // The filter's input is one line for each of those questions, and nothing else.
   claim @input() == lines_for(@sent, @parts)
+  claim @parts is none or every question in @sent { escaping.is_one_line(question) }
   claim @tally.values == @sent.size
   claim if @is_pure { @distinct_questions.keys() == @sent }
   claim @tally.has_counted(@output())
@@ -94,6 +95,8 @@ pub fn Exchange.ask(edit self, value: [u8]) {
 pub fn Exchange.ask_together(edit self, values: [List<u8>]) {
   require @parts is not none
 
+  claim @sent == (old self).sent_after(escaping.line_for_parts(values))
+
   @queue(escaping.line_with_parts(values))
 }
 
@@ -104,6 +107,8 @@ pub spec fn Exchange.sent_after(self, question: [u8]) -> [List<u8>] {
 
 // This and `look_up` run for every value, and tiny ones take longer if they aren't inlined.
 inline fn Exchange.queue(edit self, question: [u8]) {
+  proved require @parts is none or escaping.is_one_line(question)
+
   spec is_repeat = (old @is_pure) and (old @distinct_questions).has(question)
   claim @sent == (old self).sent_after(question)
   claim if succeeds {
@@ -194,12 +199,16 @@ pub fn Exchange.answer_to(edit self, value: [u8]) -> Answer {
   require @parts is none
 
   claim if succeeds { @has_answered(old self, value, result) }
+  claim @sent == old @sent and @output() == (old self).output() and @is_pure == old @is_pure
 
   @look_up(value)
 }
 
 // The same for the calls of `ask_together`. It returns the answer's parts.
 pub fn Exchange.parts_for(edit self, values: [List<u8>]) -> List<List<u8>> {
+  claim if succeeds { @has_given_parts(old self, values, result) }
+  claim @sent == old @sent and @output() == (old self).output() and @is_pure == old @is_pure
+
   count = @parts else panic("the filter adds columns")
   answer = @look_up(escaping.line_with_parts(values))
   escaping.read_parts(answer.value, count) else panic("the answers were checked")
@@ -235,6 +244,19 @@ pub spec fn Exchange.has_answered(self, before: Exchange, question: [u8], answer
       or answer.value == answer_on_line(@output(), answer.line, @parts))
 }
 
+// The same for a filter that adds columns, which gives one part for each.
+pub spec fn Exchange.has_given_parts(
+  self,
+  before: Exchange,
+  values: [List<u8>],
+  parts: [List<u8>],
+) -> Bool {
+  @parts == parts.size and any answer: Answer {
+    @has_answered(before, escaping.line_for_parts(values), answer)
+      and escaping.are_parts_in(parts, answer.value)
+  }
+}
+
 fn next_answer(edit answers: Transcript, parts: Size?) -> List<u8> {
   answers.next()
   if answers.line().is_empty() { panic("the answers were counted") }
@@ -265,6 +287,7 @@ spec fn lines_for(questions: [List<u8>], parts: Size?) -> [u8] {
 
 proof fn lines_are_skipped(questions: [List<u8>], parts: Size?, count: Int) {
   require 0 <= count <= questions.size
+  require parts is none or every question in questions { escaping.is_one_line(question) }
 
   claim transcript.after_lines(lines_for(questions, parts), count)
     == lines_for(questions[count..], parts)

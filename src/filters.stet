@@ -5,6 +5,7 @@
 import children { Children }
 import exec
 import tasks
+import ./escaping
 import ./exchange { Answer, BadAnswer, Exchange }
 import ./fields { Dialect }
 
@@ -50,6 +51,7 @@ pub fn Pool.start(declared: [Declared], dialect: Dialect, memory_bytes: Size) ->
   // No filter is left out, and only one that's declared pure is spared its repeats.
   claim result.filters.size == declared.size
     and every i in 0..declared.size { result.filters[i].exchange.is_pure == declared[i].is_pure }
+  claim every i in 0..declared.size { result.filters[i].exchange.parts == declared[i].parts }
 
   options = exec.Start {
     input: :pipe,
@@ -85,6 +87,12 @@ pub fn Pool.ask(edit self, filter: Size, value: [u8]) {
 
 // Sends one record's values to a filter that adds columns.
 pub fn Pool.ask_together(edit self, filter: Size, values: [List<u8>]) {
+  claim @filters[filter].exchange.sent
+    == (old @filters[filter].exchange).sent_after(escaping.line_for_parts(values))
+  claim @filters.size == old @filters.size and every other in 0..@filters.size {
+    other == filter or identical(@filters[other], (old @filters)[other])
+  }
+
   @filters[filter].exchange.ask_together(values)
 }
 
@@ -149,6 +157,14 @@ pub fn Answers.answer_to(edit self, filter: Size, value: [u8]) -> Answer {
 
 // The same for the calls of `Pool.ask_together`. It returns the answer's parts.
 pub fn Answers.parts_for(edit self, filter: Size, values: [List<u8>]) -> List<List<u8>> {
+  claim if succeeds {
+    @filters[filter].exchange.has_given_parts(old @filters[filter].exchange, values, result)
+  }
+
+  claim @filters.size == old @filters.size and every other in 0..@filters.size {
+    other == filter or identical(@filters[other], (old @filters)[other])
+  }
+
   @filters[filter].exchange.parts_for(values)
 }
 
