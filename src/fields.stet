@@ -91,6 +91,7 @@ pub fn Dialect.field_for(self, take value: List<u8>, prefers_quotes: Bool) -> Li
 
   claim if @has_quotes and prefers_quotes { result.first() == '"' }
   claim result.first() == '"' or result == value
+  claim prefers_quotes or result == @plainest_field_for(value)
 
   if @has_quotes and (prefers_quotes or @needs_quotes(value)) { quote(value) } else { value }
 }
@@ -144,6 +145,12 @@ pub spec fn Dialect.is_field(self, field: [u8]) -> Bool {
 // What a whole field says.
 pub spec fn Dialect.meaning(self, field: [u8]) -> [u8] {
   if @opens_quote(field) { undoubled(field, 1) } else { field }
+}
+
+// It's quoted only if it holds the delimiter, a quote, a line feed or a carriage return.
+pub spec fn Dialect.plainest_field_for(self, value: [u8]) -> [u8] {
+  is_awkward = value.has(@delimiter) or value.has('"') or value.has('\n') or value.has('\r')
+  if @has_quotes and is_awkward { ['"'] + doubled(value) + ['"'] } else { value }
 }
 
 // Where the field that `text` begins with ends, or 0 if its quote isn't closed.

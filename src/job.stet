@@ -102,12 +102,14 @@ fn Job.rebuild(
   loop {
     // Nothing is carried over from one chunk to the next.
     invariant out.is_empty()
+    invariant layout is not none or added.is_empty()
 
     chunk = waiting.next()
     splitter.add(chunk)
     while splitter.next() {
       // The prover can find this by itself, but takes a minute.
       invariant out.size <= @memory_bytes
+      invariant layout is not none or added.is_empty()
 
       record = splitter.record()
       routes = selection.routes_of(record)
@@ -136,6 +138,8 @@ fn Job.rebuild(
 
 // Returns what the fields after the next record's own have to say.
 fn values_added_to(record: Record, edit layout: Layout, edit answers: Answers) -> List<List<u8>> {
+  claim if succeeds and record.fields.is_empty() { result.is_empty() }
+
   match layout.admit(record) {
     :empty_line => []
     :header => layout.names()

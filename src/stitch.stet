@@ -52,7 +52,15 @@ pub fn put_record(
 
   // The spliced bytes spell a valid row, and a valid row reads back as itself.
   proof changes_make_a_row(record, routes, old answers, changes)
-  spec changed = changed_row(record, routes, changes)
+  proof new_fields_widen_a_row(
+    record,
+    changed_row(record, routes, changes),
+    routes,
+    old answers,
+    added,
+  )
+  spec changed = widened_row(record.dialect, changed_row(record, routes, changes), added)
+  prove out == old out + changed.bytes(record.dialect)
   prove every rest: List<u8> {
     if not vanishes(record, old answers, added)
         and (rest.is_empty() or record.bytes.last() == '\n') {
@@ -133,9 +141,21 @@ fn splice(edit out: List<u8>, bytes: [u8], changes: [Change]) {
 
 // Puts new fields before the line ending of the record that `out` ends with.
 fn add_fields(edit out: List<u8>, record: Record, values: [List<u8>]) {
+  proved require record.fields.size > 0 and out.size >= record.row().ending.size
+
+  claim out
+    == (old out)[..(old out).size - record.row().ending.size]
+      + new_bytes(record.dialect, values)
+      + record.row().ending
+  claim are_writable(record.dialect, values)
+
   ending = record.bytes[record.fields[record.fields.size - 1].to..]
   out.truncate(out.size - ending.size)
-  for value in values {
+  spec own = out
+  for at, value in values {
+    invariant out == own + new_bytes(record.dialect, values[..at])
+    invariant are_writable(record.dialect, values[..at])
+
     out.push(record.dialect.delimiter)
     out.extend(record.dialect.field_for(value, false))
   }
@@ -219,7 +239,9 @@ spec fn is_answered(
     and after.ending == before.ending
     and after.fields.size == before.fields.size + added.size
     and (every k in 0..added.size {
-      record.dialect.meaning(after.fields[before.fields.size + k]) == added[k]
+      field = after.fields[before.fields.size + k]
+      record.dialect.meaning(field) == added[k]
+        and field == record.dialect.plainest_field_for(added[k])
     })
     and (every i in 0..before.fields.size {
       routes.any(route => route.field == i) or after.fields[i] == before.fields[i]

@@ -1,4 +1,4 @@
-// Why the changes that are spliced into a record make a valid row.
+// Why the changes that are spliced into a record, and the fields that follow, make a valid row.
 part of stitch
 
 spec fn changed_row(record: Record, routes: [Route], changes: [Change]) -> Row {
@@ -86,4 +86,78 @@ proof fn splice_skips(bytes: [u8], from: Int, to: Int, changes: [Change]) {
   require changes.is_empty() or to <= changes[0].span.from <= bytes.size
 
   claim spliced(bytes, from, changes) == bytes[from..to] + spliced(bytes, to, changes)
+}
+
+spec fn widened_row(dialect: Dialect, row: Row, added: [List<u8>]) -> Row {
+  Row { ..row, fields: row.fields + new_fields(dialect, added) }
+}
+
+spec fn new_fields(dialect: Dialect, values: [List<u8>]) -> [List<u8>] {
+  values.map(value => dialect.plainest_field_for(value))
+}
+
+spec fn new_bytes(dialect: Dialect, values: [List<u8>]) -> [u8] {
+  last = values.last() else return []
+  new_bytes(dialect, values[..values.size - 1])
+    + [dialect.delimiter]
+    + dialect.plainest_field_for(last)
+}
+
+spec fn are_writable(dialect: Dialect, values: [List<u8>]) -> Bool {
+  every value in values {
+    field = dialect.plainest_field_for(value)
+    dialect.is_field(field) and dialect.meaning(field) == value and field.last() != '\r'
+  }
+}
+
+proof fn new_fields_widen_a_row(
+  record: Record,
+  row: Row,
+  routes: [Route],
+  answers: [Answer],
+  added: [List<u8>],
+) {
+  require are_for(record, routes, answers) and is_answered(record, row, routes, answers, [])
+  require vanishes(record, answers, []) or row.is_valid(record.dialect, record.line == 1)
+  require are_writable(record.dialect, added) and (added.is_empty() or record.fields.size > 0)
+
+  spec widened = widened_row(record.dialect, row, added)
+  claim widened.bytes(record.dialect)
+    == row.mark
+      + grammar.joined(record.dialect, row.fields)
+      + new_bytes(record.dialect, added)
+      + row.ending
+  claim is_answered(record, widened, routes, answers, added)
+  claim vanishes(record, answers, added) or widened.is_valid(record.dialect, record.line == 1)
+
+  records.a_record_is_its_row(record)
+  if row.fields.size > 0 { new_fields_join_up(record.dialect, row.fields, added) }
+}
+
+proof fn new_fields_join_up(dialect: Dialect, own: [List<u8>], added: [List<u8>]) {
+  require own.size > 0
+
+  claim grammar.joined(dialect, own + new_fields(dialect, added))
+    == grammar.joined(dialect, own) + new_bytes(dialect, added)
+
+  if added.last() is some(last) {
+    spec others = added[..added.size - 1]
+    new_fields_join_up(dialect, own, others)
+    prove own + new_fields(dialect, added)
+      == own + new_fields(dialect, others) + [dialect.plainest_field_for(last)]
+    one_more_field_joins_up(
+      dialect,
+      own + new_fields(dialect, others),
+      dialect.plainest_field_for(last),
+    )
+  }
+}
+
+proof fn one_more_field_joins_up(dialect: Dialect, spelled: [List<u8>], field: [u8]) {
+  require spelled.size > 0
+
+  claim grammar.joined(dialect, spelled + [field])
+    == grammar.joined(dialect, spelled) + [dialect.delimiter] + field
+
+  if spelled.size > 1 { one_more_field_joins_up(dialect, spelled[1..], field) }
 }
