@@ -74,6 +74,18 @@ fn Job.ask_filters(
 }
 
 fn ask_lookups(record: Record, edit layout: Layout, edit pool: Pool) {
+  // Each filter is asked about this record's own values, unless it's the header or an empty line.
+  spec is_header = old layout.has_header and old layout.width is none
+  claim if record.fields.is_empty() or is_header {
+    Pool.ask_together never called
+  } else if succeeds {
+    Pool.ask_together.calls.size == layout.lookups.size and every lookup in layout.lookups {
+      any Pool.ask_together(_, filter, values) returned _ {
+        filter == lookup.filter and lookup.are_values_in(values, record)
+      }
+    }
+  }
+
   if layout.admit(record) is not :body { return }
   for lookup in layout.lookups { pool.ask_together(lookup.filter, lookup.values_in(record)) }
 }
@@ -140,13 +152,44 @@ fn Job.rebuild(
 fn values_added_to(record: Record, edit layout: Layout, edit answers: Answers) -> List<List<u8>> {
   claim if succeeds and record.fields.is_empty() { result.is_empty() }
 
+  // Every record, header or not, comes out as wide as the first, with the new columns after that.
+  spec width = old layout.width else record.fields.size
+  claim if succeeds and not record.fields.is_empty() {
+    layout.width == width
+      and record.fields.size <= width
+      and record.fields.size + result.size == width + layout.new_columns()
+  }
+
+  // A filter's columns hold its answer to this record's own values.
+  spec is_header = old layout.has_header and old layout.width is none
+  claim if succeeds and not record.fields.is_empty() and not is_header {
+    every i, lookup in layout.lookups {
+      any Answers.parts_for(_, filter, values) returned parts {
+        filter == lookup.filter
+          and lookup.are_values_in(values, record)
+          and layout.are_in_columns_of(i, parts, result[width - record.fields.size..])
+      }
+    }
+  }
+
   match layout.admit(record) {
     :empty_line => []
     :header => layout.names()
     :body => {
-      parts =
-        layout.lookups.map(lookup => answers.parts_for(lookup.filter, lookup.values_in(record)))
-      layout.added_to(record, parts)
+      var given = List<List<List<u8>>>()
+      for at, lookup in layout.lookups {
+        invariant given.size == at and every i in 0..at {
+          any Answers.parts_for(_, filter, values) returned parts {
+            filter == layout.lookups[i].filter
+              and layout.lookups[i].are_values_in(values, record)
+              and parts == given[i]
+          }
+        }
+
+        given.push(answers.parts_for(lookup.filter, lookup.values_in(record)))
+      }
+
+      layout.added_to(record, given)
     }
   }
 }

@@ -27,9 +27,23 @@ pub type Layout {
   pub readonly has_header: Bool,
   pub readonly lookups: List<Lookup>,
   pub readonly width: Size? = none,
+  pub readonly headings: List<List<u8>>? = none,
 }
+  claim (@headings is not none) == (@has_header and @width is not none)
+  claim (@has_header and @width is none) or are_lookups_for(@lookups, @additions, @headings)
+
+  // No column is doubled.
+  claim if @headings is some(headings) {
+    every addition in @additions {
+      every name in addition.names { not headings.has(name) }
+    }
+  }
 
 pub fn Layout.new(additions: [Addition], dialect: Dialect, has_header: Bool) -> Layout {
+  claim if succeeds {
+    result.additions == additions and result.has_header == has_header and result.width is none
+  }
+
   var seen = Set<List<u8>>()
   for name in names_in(additions) {
     if not seen.add(name) { fail BadName { name, mistake: :given_twice } }
@@ -41,6 +55,35 @@ pub fn Layout.new(additions: [Addition], dialect: Dialect, has_header: Bool) -> 
 
 // Checks that the table's next record fits, and returns what it is to the new columns.
 pub fn Layout.admit(edit self, record: Record) -> Role {
+  spec is_blank = record.fields.is_empty()
+  spec is_header = old @has_header and old @width is none and not is_blank
+  claim if succeeds {
+    (result is :empty_line) == is_blank and (result is :header) == is_header
+  }
+
+  claim @additions == old @additions and @has_header == old @has_header
+
+  // The first record sets the width, and nothing changes after it.
+  claim if is_blank or old @width is not none {
+    self == old self
+  } else {
+    fails or @width == record.fields.size
+  }
+
+  claim if succeeds and is_header {
+    @headings is some(headings)
+      and headings.size == record.fields.size
+      and every i in 0..headings.size { headings[i] == record.value_at(i) }
+  }
+
+  // Any other record is refused just if it's too long, or lacks a field that's looked up.
+  claim if not is_blank and not is_header {
+    succeeds
+      == (record.fields.size <= (old @width else record.fields.size) and every lookup in @lookups {
+        every field in lookup.fields { field < record.fields.size }
+      })
+  }
+
   if record.fields.is_empty() { return :empty_line }
 
   size = record.fields.size
@@ -52,6 +95,7 @@ pub fn Layout.admit(edit self, record: Record) -> Role {
 
     @lookups = resolve(@additions, headings)
     @width = size
+    @headings = headings
     return :header
   }
 
@@ -68,34 +112,106 @@ pub fn Layout.admit(edit self, record: Record) -> Role {
 }
 
 // The new columns' names, from left to right.
-pub fn Layout.names(self) -> List<List<u8>> { names_in(@additions) }
+pub fn Layout.names(self) -> List<List<u8>> {
+  claim result.size == @new_columns()
+  claim every i, addition in @additions { @are_in_columns_of(i, addition.names, result) }
+
+  names_in(@additions)
+}
 
 // Returns the values that follow a record's own: empty ones up to the table's width, and then the
 // parts of its answer to each lookup.
 pub fn Layout.added_to(self, record: Record, take answers: List<List<List<u8>>>) -> List<List<u8>> {
+  require answers.size == @additions.size
+  require every i, addition in @additions { answers[i].size == addition.names.size }
+
+  spec padding = (@width else 0) - record.fields.size
+  claim padding >= 0 and result.size == padding + @new_columns()
+  claim every i in 0..padding { result[i].is_empty() }
+  claim every i, parts in answers { @are_in_columns_of(i, parts, result[padding..]) }
+
   width = @width else panic("the record was admitted")
   var added = List.filled(width - record.fields.size, List<u8>())
-  for parts in take answers { added.append(parts) }
+  for at, parts in take answers {
+    invariant added.size == padding + names_before(at, @additions)
+    invariant every i in 0..padding { added[i].is_empty() }
+    invariant every i in 0..at { @are_in_columns_of(i, (old answers)[i], added[padding..]) }
+
+    added.append(parts)
+  }
+
   added
 }
 
 // The values as they are in the input, whatever is going to overwrite them.
 pub fn Lookup.values_in(self, record: Record) -> List<List<u8>> {
+  claim @are_values_in(result, record)
+
   @fields.map(field => record.value(field))
 }
 
 fn names_in(additions: [Addition]) -> List<List<u8>> {
+  claim result.size == names_before(additions.size, additions)
+  claim every i, addition in additions {
+    stand_at(addition.names, names_before(i, additions), result)
+  }
+
   var names = List<List<u8>>()
-  for addition in additions {
-    for name in addition.names { names.push(name) }
+  for at, addition in additions {
+    invariant names.size == names_before(at, additions)
+    invariant every i in 0..at {
+      stand_at(additions[i].names, names_before(i, additions), names)
+    }
+
+    names.append(addition.names.map(name => copy name[..]))
   }
 
   names
 }
 
 fn resolve(additions: [Addition], headings: [List<u8>]?) -> List<Lookup> {
+  claim if succeeds { are_lookups_for(result, additions, headings) }
+
   additions.map(addition => Lookup {
     fields: addition.columns.map(column => selection.field_named(column, headings)),
     filter: addition.filter,
   })
+}
+
+pub spec fn Layout.new_columns(self) -> Int { names_before(@additions.size, @additions) }
+
+// Whether `row`, which has a value for each new column, has `values` in this addition's columns.
+pub spec fn Layout.are_in_columns_of(
+  self,
+  addition: Int,
+  values: [List<u8>],
+  row: [List<u8>],
+) -> Bool {
+  stand_at(values, names_before(addition, @additions), row)
+}
+
+pub spec fn Lookup.are_values_in(self, values: [List<u8>], record: Record) -> Bool {
+  values.size == @fields.size and every k, field in @fields { values[k] == record.value_at(field) }
+}
+
+spec fn names_before(index: Int, additions: [Addition]) -> Int {
+  claim result >= 0
+
+  addition = additions.get(index - 1) else return 0
+  names_before(index - 1, additions) + addition.names.size
+}
+
+spec fn stand_at(values: [List<u8>], start: Int, row: [List<u8>]) -> Bool {
+  start + values.size <= row.size and every k, value in values { row.get(start + k) == value }
+}
+
+// Each addition has a lookup of the columns that it names, in the same order.
+spec fn are_lookups_for(lookups: [Lookup], additions: [Addition], headings: [List<u8>]?) -> Bool {
+  lookups.size == additions.size and every i, addition in additions {
+    lookups[i].filter == addition.filter
+      and lookups[i].fields.size == addition.columns.size
+      and every k, column in addition.columns {
+        selection.is_name_of(column, lookups[i].fields[k], headings)
+      }
+  }
 }
