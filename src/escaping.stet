@@ -36,8 +36,6 @@ pub fn line_with_parts(values: [List<u8>]) -> List<u8> {
   var line = List<u8>()
   line.reserve(values.sum(value => value.size + 1))
   for at, value in values {
-    invariant line == tabbed(values[..at])
-
     if at > 0 { line.push('\t') }
     put_escaped(edit line, value)
   }
@@ -102,7 +100,6 @@ pub fn read_parts(line: [u8], count: Size) -> List<List<u8>>? {
 
   var values = List<List<u8>>()
   for part in text.split('\t') {
-    invariant values.size + _rest.remaining().size == text.parts('\t').size
     invariant _rest.remaining() == text.parts('\t')[values.size..]
     invariant every i in 0..values.size { values[i] == unescaped(text.parts('\t')[i]) }
 
@@ -239,6 +236,5 @@ proof fn parts_round_trip(values: [List<u8>]) {
     spec others = values[..values.size - 1]
     round_trip(last)
     parts_round_trip(others)
-    parts_join(tabbed(others), '\t', escaped(last))
   }
 }

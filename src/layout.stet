@@ -134,8 +134,6 @@ pub fn Layout.added_to(self, record: Record, take answers: List<List<List<u8>>>)
   var added = List.filled(width - record.fields.size, List<u8>())
   for at, parts in take answers {
     invariant added.size == padding + names_before(at, @additions)
-    invariant every i in 0..padding { added[i].is_empty() }
-    invariant every i in 0..at { @are_in_columns_of(i, (old answers)[i], added[padding..]) }
 
     added.append(parts)
   }
@@ -157,14 +155,7 @@ fn names_in(additions: [Addition]) -> List<List<u8>> {
   }
 
   var names = List<List<u8>>()
-  for at, addition in additions {
-    invariant names.size == names_before(at, additions)
-    invariant every i in 0..at {
-      stand_at(additions[i].names, names_before(i, additions), names)
-    }
-
-    names.append(addition.names.map(name => copy name[..]))
-  }
+  for addition in additions { names.append(addition.names.map(name => copy name[..])) }
 
   names
 }

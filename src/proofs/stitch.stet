@@ -130,7 +130,6 @@ proof fn new_fields_widen_a_row(
   claim is_answered(record, widened, routes, answers, added)
   claim vanishes(record, answers, added) or widened.is_valid(record.dialect, record.line == 1)
 
-  records.a_record_is_its_row(record)
   if row.fields.size > 0 { new_fields_join_up(record.dialect, row.fields, added) }
 }
 
