@@ -1,7 +1,8 @@
 # pipefield
 
 Sends chosen fields of a delimited table through separate long-running filters, and stitches the
-answers back in. Everything else comes out byte for byte. It's for Linux.
+answers back in, or puts them in new columns. Everything else comes out byte for byte. It's for
+Linux.
 
     $ stet build -o tmp/pipefield && PATH=$PWD/tmp:$PATH
     $ printf 'id,address,date\n1,"4 Elm St, Leeds",6 Jan 2027\n2,9 Oak Rd,6 Jan 2027\n' > tmp/orders.csv
@@ -17,8 +18,10 @@ answers back in. Everything else comes out byte for byte. It's for Linux.
 | `FILE` | The table. Without it, or with `-`, standard input. |
 | `-f COLUMNS COMMAND` | Sends these columns, such as `2` or `2,5`, through one run of `/bin/sh -c COMMAND`. Repeat it for more filters. |
 | `-p COLUMNS COMMAND` | The same for a *pure* filter, whose answer depends on the value alone. It gets each value once. |
+| `-a COLUMNS NAMES COMMAND` | Sends these columns together, on one line for each record, and adds the answers as the new columns NAMES. Also `--add`. |
+| `-A COLUMNS NAMES COMMAND` | The same for a pure filter. It gets each distinct line once. Also `--add-pure`. |
 | `-o FILE` | Publishes to this file, which is replaced atomically and may be the input. Without it, standard output. |
-| `-H`, `--header` | Leaves the first record alone, and lets its headings name the columns. |
+| `-H`, `--header` | Keeps the first record from the filters, and lets its headings name the columns. |
 | `-d CHAR` | The delimiter, or `tab`. It's a comma by default. |
 | `--no-quotes` | Treats `"` as an ordinary character. Otherwise fields may be quoted as in CSV. |
 | `--buffer SIZE` | How much of each queue stays in memory before it moves to disk. It's `4M` by default. |
@@ -31,6 +34,30 @@ line or a malformed table, and 3 if a file couldn't be read or written.
 
 A symbolic link that leads out of /tmp or `$TMPDIR` is refused with "access is denied", on the way
 to the table, the `-o` file or `$TMPDIR` itself. Give the real path, as `realpath` prints it.
+
+## Adding columns
+    $ printf 'id,street,city\n1,"4 Elm St, Flat 2",Leeds\n2,9 Oak Rd,York\n' > tmp/shops.csv
+    $ geocode="sed -e 's/.*Elm St.*\tLeeds/53.80\t-1.55/; t' -e 's/.*//'"
+    $ pipefield tmp/shops.csv -H -A street,city lat,lon "$geocode" -f city 'tr a-z A-Z'
+    id,street,city,lat,lon
+    1,"4 Elm St, Flat 2",LEEDS,53.80,-1.55
+    2,9 Oak Rd,YORK,,
+
+`-a` and `-A` may be repeated, used alone, or mixed with `-f` and `-p`. Any column may be read any
+number of times, and is always read as it was in the input, even if `-f` or `-p` overwrites it. A
+new column can't be read. NAMES is a list with commas, and no new name may be empty or given twice.
+
+New fields go at the end of each record, in the order of the command line and then of NAMES. One is
+quoted only if it holds the delimiter, a quote, a line feed or a carriage return. With
+`--no-quotes`, one that has the delimiter or a line feed, or ends with a carriage return, is
+refused.
+
+With `-H`, the header gains NAMES, spelled in the same way. A name that's already a heading is
+refused, so running a job twice never doubles its columns. Without `-H`, no names are written.
+
+When columns are added, the first record, header or not, sets the table's width. A shorter record is
+filled up with empty fields before its new ones, unless it lacks a chosen column, which is an error.
+So is a longer record.
 
 ## Line endings
 Lines have to end with LF or CR LF, though the last needs neither. A table whose lines end with CR
@@ -47,16 +74,24 @@ every other table, a carriage return by itself is data.
 A filter reads one value on each line, without its quotes. It has to write one line for each, in
 the same order, and exit with 0. It may answer at once or hold everything until its input ends.
 
+A filter for `-a` or `-A` reads one line for each record. It has the values in the order of COLUMNS,
+with a tab between them. Each answer has one part for each name, also with a tab between them, or is
+an empty line, which leaves every part empty. Any other number of parts is the filter's fault. In an
+answer for `-f` or `-p`, a tab is data.
+
 In both directions, a backslash, line feed, carriage return, tab and NUL are spelled `\\`, `\n`,
 `\r`, `\t` and `\0`. An answer may also use `\N`, `\R` and `\T`. Any other backslash is an error.
 
 ## Memory and disk
 The table, and each filter's unsent values and its answers, wait in queues that overflow to unnamed
-files in `$TMPDIR` (or /tmp). A table of 900 MB and ten million records took 8 s and 24 MB of memory.
-With `--no-quotes`, if an answer ends with a carriage return, the rebuilt table waits in such a queue
-too. Two things always stay in memory:
-- the record or answer in hand, at six to nine times its size, and 16 bytes for each field
-- a pure filter's distinct values and answers, at about 100 bytes for each short pair
+files in `$TMPDIR` (or /tmp). A table of 900 MB and ten million records took 8 s and 24 MB of
+memory, and adding two columns to one took about the same. With `--no-quotes`, if an answer ends
+with a carriage return, the rebuilt table waits in such a queue too. Two things always stay in
+memory:
+- the record or answer in hand, at six to ten times its size, and 16 bytes for each field, or 40 for
+  one that's added
+- a pure filter's distinct values or lines and their answers, at 100 to 150 bytes for each short
+  pair
 
 ## What's proved, and what's only tested
 The numbers are those of the rules in NOTES.md. Each step below is proved for every input, of the
@@ -76,16 +111,25 @@ Proved:
 - **Stitching (1, 4, 5).** Wherever a rebuilt record stands in the table, it reads back as one
   record, with each answer in its own field and every other byte as it was. An answer that equals
   its value keeps its spelling, and stitching never refuses it. The one exception to reading back is
-  an empty answer for a record's only field with `--no-quotes`, which leaves only the line's ending.
-  It's the plain reader that reads it back, and that doesn't apply the rule under "Line endings".
-  However long the answers are, no more than `--buffer` bytes of rebuilt records are waiting to be
-  passed on when the next is stitched.
-- **Asking (5, 6).** What's queued for a filter is exactly one line for each value, in order, and
-  that line reads back as the value. A pure filter's repeats are left out, and nothing else is.
-  Writing the queue to the filter's pipe is only tested.
-- **Answering (4).** A pure filter's answer to a value is taken from the line of its output that has
-  the number of the line where that value was sent. Any other filter's answers are its lines, in
-  order. That the check on arrival refuses just the bad answers is only tested.
+  an empty answer for a record's only field with `--no-quotes` and no new columns, which leaves only
+  the line's ending. It's the plain reader that reads it back, and that doesn't apply the rule under
+  "Line endings". However long the answers are, no more than `--buffer` bytes of rebuilt records are
+  waiting to be passed on when the next is stitched.
+- **Adding columns (10, 11).** The first record sets the width. Every record, header or not, reads
+  back with that many fields and then one for each new name, quoted only if it has to be. A record
+  other than the header is refused for its width just if it's longer, or lacks a column that's read.
+  Each filter is asked about the record's input values, in the order of COLUMNS. The parts that it
+  returns for them stand in the columns that have its names, and any filling is empty. A header that
+  already has a new name is refused. Turning the command line into these filters and names, and
+  refusing a name that's empty, given twice or can't be written, are only tested. So are that a good
+  header is never refused, and that an overwritten field is spelled as it is without new columns.
+- **Asking (5, 6).** What's queued for a filter is exactly one line for each value, or for each
+  record's values if it adds columns, in order, and that line reads back as them. A pure filter's
+  repeats are left out, and nothing else is. Writing the queue to the filter's pipe is only tested.
+- **Answering (4, 11).** A pure filter's answer is taken from the line of its output that has the
+  number of the line where those values were sent. Any other filter's answers are its lines, in
+  order. An answer's parts are what's between its tabs, unescaped, or all empty for an empty line.
+  That the check on arrival refuses just the bad answers is only tested.
 - **Queues (1, 4).** A queue gives back what it was given, in order, and all of it. This and
   Answering hold if the disk gives back what was written to the queue's file.
 - **Publishing (2, 7).** No byte of the table is published, the `-o` file isn't replaced, and the run
@@ -95,17 +139,20 @@ Proved:
   output and exit codes is only tested, and so is the program's own exit code.
 
 The proofs stop at the two loops in src/job.stet that join these steps. It's only tested that the
-second pass looks up the same values in the same order as the first asked them, and that it
-publishes each rebuilt record once. So is that a table that can't be read to its end fails the run.
+second pass looks up the same values in the same order as the first asked them, that it stitches
+them into that record, and that it publishes each rebuilt record once. So is that a table that can't
+be read to its end fails the run.
 
 Checked at run time, with a panic if it fails: each answer that's looked up is there and is spelled
-well, and a pure filter was asked its value.
+well, and a pure filter was asked its value. So is that an answer for new columns has one part for
+each name, and that each can be written. Rule 10 rests on that.
 
 Also only tested:
 - There's no deadlock (3), with real filters that hold back a million records or answer before
   reading.
 - The output, or the refusal, matches a simple model on generated tables. They vary the header, the
-  delimiter, the quotes, the byte-order mark, the records' widths and the line endings.
+  delimiter, the quotes, the byte-order mark, the records' widths, the line endings and the filters
+  that add columns.
 - Nothing is printed when stitching refuses an answer, even the last one.
 - After a kill, a power cut or a failing disk, the output file is the old one or the whole new
   one (7).
