@@ -1,7 +1,11 @@
 # Notes
 
 ## Open questions
-None.
+- With `--skip-blank` and new columns, is it right that a record for which nothing is sent gains
+  empty fields? The ticket "Leave blanks alone" says that such a record is "simply copied to the
+  output as it came", but it would then be narrower than the others, against rule 10. So rule 10 is
+  kept: the record's own bytes are copied, and it's filled up and widened like any other. In a run
+  that adds no columns, it's copied exactly.
 
 ## Rules that must always hold
 1. Fields that I didn't select come out byte for byte as they went in.
@@ -11,13 +15,16 @@ None.
 5. Whatever bytes a value has, the filter gets it as one line, or as one part of a line if it adds
    columns, and can give it back unharmed.
 6. A filter that I declared to depend on the value alone gets each distinct line once. Any other
-   filter gets every line.
+   filter gets every line. The one exception is that `--skip-blank` holds back a blank value, and a
+   line for new columns whose values are all blank.
 7. My output file is the old one or the whole new table, never a part.
 8. A table whose lines all end with CR alone, with no line feed in it, is never published.
 9. A column is changed only if I gave its number, or a name that isn't empty and is its heading.
 10. When I add columns, every record comes out with the same number of fields, and each new field
     stands in its own column.
 11. A record's new fields answer that record's own input values.
+12. With `--skip-blank`, a blank field comes out byte for byte as it went in.
+13. Every value that's sent gets its own answer, however many blanks were skipped before it.
 
 ## Other rules
 Tables
@@ -63,11 +70,20 @@ New columns
   that was sent. One inside a part or a name is written, as in any other answer.
 - A record whose only field gets an empty answer keeps its `""` before its new fields. With
   `--no-quotes` it begins with the delimiter, and so is still a record.
-- A message that counts a filter's values counts the lines that it was sent.
+
+Blanks
+- A value is blank if, without its quotes, it's empty or has only spaces and tabs. With
+  `--no-quotes`, `""` isn't blank.
+- If a record's line for `-a` or `-A` is skipped, that filter's new fields are empty.
+- A record is checked even if nothing is sent for it. It's still an error if it lacks a chosen
+  column, or is longer than the first when columns are added.
+- A heading is never skipped: the header gains its names even if the headings that are read are
+  blank.
 
 Filters
-- Every filter is started, even for an empty table. There's no time limit. Its standard error is
-  the program's, but it can't read from the terminal.
+- A message that counts a filter's values counts the lines that it was sent.
+- Every filter is started and judged, even if it's sent nothing. There's no time limit. Its standard
+  error is the program's, but it can't read from the terminal.
 - A filter gets only its three streams, so `3>log` on the program's command line doesn't reach it.
 - An empty name in COLUMNS is refused before any file is opened or any filter is started.
 - A filter may answer without reading. Only its count and its exit code are judged. One that gives
