@@ -70,6 +70,13 @@ pub fn Dialect.value_of(self, field: [u8]) -> List<u8> {
   value
 }
 
+// Whether a whole field says nothing but spaces and tabs. A doubled quote is no more blank than the
+// one that it stands for, so the value needn't be worked out.
+pub fn Dialect.has_blank_value(self, field: [u8]) -> Bool {
+  inside = if @is_quoted(field) { field[1..field.size - 1] } else { field }
+  inside.all(byte => byte == ' ' or byte == '\t')
+}
+
 // Without quotes, a field can't hold the delimiter or anything that could end its line.
 pub fn Dialect.can_hold(self, value: [u8]) -> Bool {
   @has_quotes or not (@has_separator(value) or value.ends_with("\r"))

@@ -31,6 +31,21 @@ test "a value is quoted only if it has to be, or on request" {
   expect csv.field_for(`a"b`.bytes, false) == `"a""b"`.bytes
 }
 
+test "a value is blank if it has only spaces and tabs, without its quotes" {
+  for field in ["", " ", "\t", " \t ", `""`, "\" \t\""] { expect csv.has_blank_value(field) }
+  for field in [" 0 ", `""""`, ` ""`, "\"\n\"", "\u{a0}", "\u{feff}"] {
+    expect not csv.has_blank_value(field)
+  }
+
+  expect tabs.has_blank_value(" ") and not tabs.has_blank_value(`""`)
+}
+
+test "any other byte makes a value not blank" {
+  byte = u8(each(0..256))
+  field = csv.field_for([' ', byte, '\t'], each(false, true))
+  expect csv.has_blank_value(field) == (byte == 0x20 or byte == 0x09)
+}
+
 table Symbol | byte: u8 {
   letter     | 'a'
   comma      | ','

@@ -14,6 +14,7 @@ import ./stitch { Unwritable }
 pub data Job {
   dialect: Dialect,
   has_header: Bool,
+  skips_blanks: Bool,
   choices: List<Choice>,
   layout: Layout?,  // It's none unless columns are added. Each pass follows a copy.
   filters: List<Declared>,
@@ -32,7 +33,7 @@ pub fn Job.run(self, take input: io.Reader, publish: fn([u8]) fails io.Error) {
   claim never uses Stdout except [publish]
   claim never uses files except [publish, files.read, exec.start, Spool.add, Spool.next]
 
-  selection = Selection.new(@choices, @has_header)
+  selection = Selection.new(@choices, @has_header, @skips_blanks)
   var waiting = Spool.new(@memory_bytes), pool = Pool.start(@filters, @dialect, @memory_bytes)
   answers = @ask_filters(input, selection, edit waiting, edit pool) catch failure {
     pool.stop()

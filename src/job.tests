@@ -16,6 +16,7 @@ fn pieces_for(table: Str, output: Str, is_pure: Bool, memory_bytes: Size) -> Lis
   job = Job {
     dialect: Dialect {},
     has_header: false,
+    skips_blanks: false,
     choices: [Choice { column: "1".bytes, filter: 0 }],
     layout: none,
     filters: [Declared { command: "filter", is_pure }],

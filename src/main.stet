@@ -21,6 +21,7 @@ data Options {
   filters: List<(Columns, Text)>,       // send columns, such as 2 or 2,5, through a shell command
   pure_filters: List<(Columns, Text)>,  // the same, but send each distinct value only once
   adders: List<Adder>,                  // add new columns
+  skip_blank: Bool,                     // don't send values that are empty or only spaces and tabs
   output: cli.FileOrDash?,              // where to publish the table
   header: Bool,                         // leave the first record alone, and let it name the columns
   delimiter: Delimiter = ",",           // one character, or "tab"
@@ -109,6 +110,7 @@ fn job_for(options: Options) -> Job {
   Job {
     dialect,
     has_header: options.header,
+    skips_blanks: options.skip_blank,
     choices,
     layout: if additions.is_empty() {
       none

@@ -20,6 +20,11 @@ fn shell() -> u8 {
       (city, street) = lines[index].trim_end().cut('\t')
       concat(["{index + 1}\t", street else panic("there are two parts"), "/", city, "\n"])
     })
+    "date" => lines.map(line => match line.trim().utf8_lossy() {
+      "6 Jan 2027" => copy "2027-01-06\n".bytes
+      "9 Feb 2026" => copy "2026-02-09\n".bytes
+      else => copy "today\n".bytes
+    })
     "backward" => lines.reversed()
     "unknown" => lines.map(line => if line.starts_with("none") { copy "\n".bytes } else { line })
     "join-oak" => lines.map(line => line.replace("Oak Rd\t", "Oak Rd "))
@@ -383,6 +388,63 @@ test "a wrong name is refused before any file is opened" with scenarios {
     expect run_command("nobody -H --no-quotes -d : -a 1 x:y cat")
       == refused(2, "the new name 'x:y' has the delimiter or a line break, which needs quotes")
     expect run_command("--no-quotes -d : -a 1 x:y cat", "a\n") == printed("a:a\n")
+  })
+}
+
+test "a blank date stays blank with --skip-blank, and is sent without it" with scenarios {
+  orders = "id,date\n1,6 Jan 2027\n2,\n3,\"\"\n4,  \n5,9 Feb 2026\n6,6 Jan 2027\n"
+  with_tool(() => {
+    expect run_command("-H --skip-blank -p date date", orders)
+      == printed("id,date\n1,2027-01-06\n2,\n3,\"\"\n4,  \n5,2026-02-09\n6,2027-01-06\n")
+    expect run_command("-H -p date date", orders) == printed(
+      "id,date\n1,2027-01-06\n2,today\n3,\"today\"\n4,today\n5,2026-02-09\n6,2027-01-06\n"
+    )
+    expect run_command("--help").stdout.contains("--skip-blank")
+  })
+}
+
+test "each value that's sent gets its own answer, whatever was skipped before it" with scenarios {
+  with_tool(() => {
+    expect run_command(
+      "--skip-blank -f 1,2 number -p 3 number",
+      "a,,x\r\n\" \t\",b, \r\n\r\n\"\",\t,\"\"\r\na,\"c\",y\r\n,,x",
+    ) == printed("1:a,,1:x\r\n\" \t\",2:b, \r\n\r\n\"\",\t,\"\"\r\n3:a,\"4:c\",2:y\r\n,,1:x")
+  })
+}
+
+test "a line feed or a quote isn't blank, and a blank answer is written" with scenarios {
+  with_tool(() => {
+    expect run_command(
+      "--skip-blank -f 1 number -f 2 nothing",
+      "\"\n\",gone\n 0 , \n\"\"\"\"\"\",\"x\"\n",
+    ) == printed("\"1:\n\",\n2: 0 , \n\"3:\"\"\"\"\",\"\"\n")
+    expect run_command(
+      "--skip-blank --no-quotes -d ';' -f 1 number -f 2 letter",
+      "\"\";\n\t; \nb;\n",
+    ) == printed("1:\"\";\n\t; \n2:b;\n")
+  })
+}
+
+test "a filter is judged by the lines that it was sent, even if there were none" with scenarios {
+  (some_blank, all_blank) = ("1,a\n2,\n3,b\n", "1,\n2,\" \"\n")
+  with_tool(
+    () => for option in ["--skip-blank -f 2", "--skip-blank -p 2"] {
+      expect run_command("{option} add", some_blank)
+        == refused(1, "filter 'add' returned too many lines: more than 2 for 2 values")
+      expect run_command("{option} drop", some_blank)
+        == refused(1, "filter 'drop' returned too few lines: 1 for 2 values")
+      expect run_command("{option} add", all_blank)
+        == refused(1, "filter 'add' returned too many lines: more than 0 for 0 values")
+      expect run_command("{option} upper-and-fail", all_blank)
+        == refused(1, "filter 'upper-and-fail' exited with code 7")
+    }
+  )
+}
+
+test "a missing field isn't a blank one" with scenarios {
+  with_tool(() => {
+    expect run_command("--skip-blank -f 2 cat", "1,\n2\n3,c\n")
+      == refused(2, "line 2: the record has 1 field, but column 2 is chosen")
   })
 }
 

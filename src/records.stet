@@ -29,6 +29,8 @@ pub fn Record.value(self, index: Size) -> List<u8> {
   @dialect.value_of(@field(index))
 }
 
+pub fn Record.has_blank_value(self, index: Size) -> Bool { @dialect.has_blank_value(@field(index)) }
+
 pub spec fn Record.value_at(self, index: Int) -> [u8] {
   @dialect.meaning(@row().fields.get(index) else [])
 }

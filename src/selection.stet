@@ -24,6 +24,7 @@ pub data ShortRecord { line: Int, fields: Size, needed: Int }
 // It follows one pass through the table. `routes` is none until the header has been seen.
 pub type Selection {
   pub readonly choices: List<Choice>,
+  pub readonly skips_blanks: Bool,
   pub readonly routes: List<Route>?,
   pub readonly headings: List<List<u8>>? = none,
 }
@@ -31,16 +32,20 @@ pub type Selection {
     are_in_order(routes) and are_chosen(routes, @choices, @headings)
   }
 
-pub fn Selection.new(choices: [Choice], has_header: Bool) -> Selection {
+pub fn Selection.new(choices: [Choice], has_header: Bool, skips_blanks: Bool) -> Selection {
   claim if succeeds {
     result.choices == choices and result.headings is none and (result.routes is none) == has_header
   }
 
-  Selection { choices, routes: if has_header { none } else { resolve(choices, none) } }
+  Selection {
+    choices,
+    skips_blanks,
+    routes: if has_header { none } else { resolve(choices, none) },
+  }
 }
 
 // Returns the routes of the table's next record, from left to right. The header and empty lines
-// have none.
+// have none, and nor has a blank field that's skipped.
 pub fn Selection.routes_of(edit self, record: Record) -> List<Route> {
   spec is_blank = record.fields.is_empty()
   spec is_header = old @routes is none and not is_blank
@@ -64,7 +69,7 @@ pub fn Selection.routes_of(edit self, record: Record) -> List<Route> {
   if record.fields.is_empty() { return [] }
   if @routes is none {
     headings = List.filled_by(record.fields.size, index => record.value(index))
-    self = Selection { choices: @choices, routes: resolve(@choices, headings), headings }
+    self = Selection { ..self, routes: resolve(@choices, headings), headings }
     return []
   }
 
@@ -73,7 +78,11 @@ pub fn Selection.routes_of(edit self, record: Record) -> List<Route> {
     fail ShortRecord { line: record.line, fields: record.fields.size, needed: last.field + 1 }
   }
 
-  routes
+  if @skips_blanks {
+    routes.filter(route => not record.has_blank_value(route.field))
+  } else {
+    routes
+  }
 }
 
 fn resolve(choices: [Choice], headings: [List<u8>]?) -> List<Route> {

@@ -2,9 +2,14 @@ import ./fields { Dialect }
 import ./records { Splitter }
 
 // Gives each column a filter of its own, and shows each record's routes as FIELD>FILTER.
-fn routes_in(input: Str, columns: [Str], has_header: Bool = false) -> List<Text> {
+fn routes_in(
+  input: Str,
+  columns: [Str],
+  has_header: Bool = false,
+  skips_blanks: Bool = false,
+) -> List<Text> {
   choices = List.filled_by(columns.size, filter => Choice { column: columns[filter].bytes, filter })
-  var selection = Selection.new(choices, has_header)
+  var selection = Selection.new(choices, has_header, skips_blanks)
   var splitter = Splitter.new(Dialect {}), shown = List<Text>()
   splitter.add(input.bytes)
   while splitter.next() {
@@ -25,6 +30,13 @@ test "the header is the first line that isn't empty, and it names the columns" {
 
 test "a record that lacks a chosen column is refused" {
   expect routes_in("a,b\nc\n", ["2"]) fails ShortRecord { line: 2, fields: 1, needed: 2 }
+}
+
+test "a blank field has no route if blanks are skipped, but a missing one is still refused" {
+  table = " ,b\na,\"\"\n,\t\n"
+  expect routes_in(table, ["1", "2"], skips_blanks: true) == ["1>1", "0>0", ""]
+  expect routes_in(table, ["1", "2"]) == ["0>0 1>1", "0>0 1>1", "0>0 1>1"]
+  expect routes_in(" \n", ["1", "2"], skips_blanks: true) fails ShortRecord { needed: 2, .. }
 }
 
 test "a column has to be named clearly, and only once" {
