@@ -88,7 +88,11 @@ fn ask_lookups(record: Record, edit layout: Layout, edit pool: Pool) {
   }
 
   if layout.admit(record) is not :body { return }
-  for lookup in layout.lookups { pool.ask_together(lookup.filter, lookup.values_in(record)) }
+  for lookup in layout.lookups {
+    if not layout.skips(lookup, record) {
+      pool.ask_together(lookup.filter, lookup.values_in(record))
+    }
+  }
 }
 
 // A read that's canceled loses nothing.
@@ -187,7 +191,14 @@ fn values_added_to(record: Record, edit layout: Layout, edit answers: Answers) -
           }
         }
 
-        given.push(answers.parts_for(lookup.filter, lookup.values_in(record)))
+        // A line that wasn't sent has no answer, but the record has to be as wide as the others.
+        given.push(
+          if layout.skips(lookup, record) {
+            List.filled(layout.additions[at].names.size, List<u8>())
+          } else {
+            answers.parts_for(lookup.filter, lookup.values_in(record))
+          }
+        )
       }
 
       layout.added_to(record, given)

@@ -25,6 +25,7 @@ pub type Role = empty_line | header | body
 pub type Layout {
   pub readonly additions: List<Addition>,
   pub readonly has_header: Bool,
+  pub readonly skips_blanks: Bool,
   pub readonly lookups: List<Lookup>,
   pub readonly width: Size? = none,
   pub readonly headings: List<List<u8>>? = none,
@@ -39,7 +40,12 @@ pub type Layout {
     }
   }
 
-pub fn Layout.new(additions: [Addition], dialect: Dialect, has_header: Bool) -> Layout {
+pub fn Layout.new(
+  additions: [Addition],
+  dialect: Dialect,
+  has_header: Bool,
+  skips_blanks: Bool,
+) -> Layout {
   claim if succeeds {
     result.additions == additions and result.has_header == has_header and result.width is none
   }
@@ -50,7 +56,12 @@ pub fn Layout.new(additions: [Addition], dialect: Dialect, has_header: Bool) -> 
     if has_header and not dialect.can_hold(name) { fail BadName { name, mistake: :needs_quotes } }
   }
 
-  Layout { additions, has_header, lookups: if has_header { [] } else { resolve(additions, none) } }
+  Layout {
+    additions,
+    has_header,
+    skips_blanks,
+    lookups: if has_header { [] } else { resolve(additions, none) },
+  }
 }
 
 // Checks that the table's next record fits, and returns what it is to the new columns.
@@ -109,6 +120,11 @@ pub fn Layout.admit(edit self, record: Record) -> Role {
 
   @width = width
   :body
+}
+
+// Whether this record's line is kept from the lookup's filter. Both passes go by this.
+pub fn Layout.skips(self, lookup: Lookup, record: Record) -> Bool {
+  @skips_blanks and lookup.fields.all(field => record.has_blank_value(field))
 }
 
 // The new columns' names, from left to right.

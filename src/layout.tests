@@ -10,7 +10,7 @@ fn layout_of(additions: [(Str, Str)], has_header: Bool, has_quotes: Bool = true)
     filter,
   })
 
-  Layout.new(given, Dialect { has_quotes }, has_header)
+  Layout.new(given, Dialect { has_quotes }, has_header, skips_blanks: false)
 }
 
 // Shows the values that each line gains, if every filter gives back what it was asked.

@@ -115,7 +115,7 @@ fn job_for(options: Options) -> Job {
     layout: if additions.is_empty() {
       none
     } else {
-      Layout.new(additions, dialect, options.header)
+      Layout.new(additions, dialect, options.header, options.skip_blank)
     },
     filters: declared,
     memory_bytes: parse_size(options.buffer) else panic("its type checks it"),

@@ -445,6 +445,40 @@ test "a missing field isn't a blank one" with scenarios {
   with_tool(() => {
     expect run_command("--skip-blank -f 2 cat", "1,\n2\n3,c\n")
       == refused(2, "line 2: the record has 1 field, but column 2 is chosen")
+    expect run_command("--skip-blank -a 1,2 x,y cat", "1,\n \n3,c\n")
+      == refused(2, "line 2: the record has 1 field, but column 2 is chosen")
+  })
+}
+
+test "a line for new columns is sent whole if any of its values isn't blank" with scenarios {
+  with_tool(() => {
+    expect run_command(
+      "-H --skip-blank -a street,city x,y number -f city number",
+      "street,city\nElm St,\n ,York\nOak Rd,Leeds\n",
+    )
+      == printed(
+        "street,city,x,y\nElm St,,1:Elm St,\n ,1:York,2: ,York\nOak Rd,2:Leeds,3:Oak Rd,Leeds\n"
+      )
+  })
+}
+
+test "a record whose line is skipped gains empty fields, and is as wide as the others"
+    with scenarios {
+  option = each("-a", "-A")
+  with_tool(() => {
+    expect run_command(
+      "--skip-blank {option} 1,2 x,y number {option} 1 z count",
+      "\"\", ,kept\r\n,b,c\n\n\t,\na,,c\n,\"\"",
+    ) == printed("\"\", ,kept,,,\r\n,b,c,1:,b,\n\n\t,,,,,\na,,c,2:a,,1\n,\"\",,,,")
+    expect run_command("--skip-blank {option} 1 x cat", "a\n,\n")
+      == refused(2, "line 2: the record has more fields than the first: 2, not 1")
+  })
+}
+
+test "a header gains its names even if the headings that are read are blank" with scenarios {
+  with_tool(() => {
+    expect run_command("-H --skip-blank -a 1 x count", indexed)
+      == printed(",city,x\n0,Leeds,1\n1,York,2\n")
   })
 }
 
