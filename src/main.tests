@@ -517,6 +517,9 @@ table Cell | spelling: Str   | value: Str  | unquoted: Str {
   word     | "a"             | "a"         | "a"
   quoted   | "\"a\""         | "a"         | "\"a\""
   hollow   | "\"\""          | ""          | "\"\""
+  space    | " "             | " "         | " "
+  unused   | "~"             | "~"         | "~"
+  padded   | "\" \t\""       | " \t"       | "\" \""
   inches   | "5\""           | "5\""       | "5\""
   awkward  | "\"|\"\"\r\n\"" | "|\"\r\n"   | "\"open"
   slash    | "\\n\0~"        | "\\n\0~"    | "\\n\0~"
@@ -569,6 +572,7 @@ type Trial {
   has_mark: Bool,
   first_line_is_empty: Bool,
   has_header: Bool,
+  skips_blanks: Bool,
   rows: List<Row>,
   short_row: u8,  // Any other row is widened to have the chosen columns.
   has_last_ending: Bool,
@@ -588,6 +592,7 @@ fn Trial.arguments(self) -> Text {
   var arguments = "{@separator.option}"
   if not @has_quotes { arguments.add(" --no-quotes") }
   if @has_header { arguments.add(" -H") }
+  if @skips_blanks { arguments.add(" --skip-blank") }
   for (treatment, option, command) in [
     (Treatment.echo, "-f", "cat"),
     (:number, "-f", "number"),
@@ -707,6 +712,11 @@ fn Trial.output(self) -> Text {
   for line in lines {
     for at, field in line.fields {
       if at > 0 { text.add(@separator.text) }
+      if @skips(field) {
+        text.add(field.spelling)
+        continue
+      }
+
       answer: Text = match @treatments.get(at) else :keep {
         :keep | :echo => field.value
         :reply => @reply.value
@@ -726,6 +736,11 @@ fn Trial.output(self) -> Text {
     if @extensions.size > 0 and line.fields.size > 0 {
       text.add(@separator.text.repeat(width - line.fields.size))
       for index, extension in @extensions {
+        if extension.columns.all(at => @skips(line.fields[at])) {
+          text.add(@separator.text.repeat(extension.names(index).size))
+          continue
+        }
+
         for part in extension.answer_to(line, edit sent[index]) {
           text.add("{@separator.text}{@new_field_for(part)}")
         }
@@ -736,6 +751,10 @@ fn Trial.output(self) -> Text {
   }
 
   text
+}
+
+fn Trial.skips(self, field: Written) -> Bool {
+  @skips_blanks and field.value.replace(" ", "").replace("\t", "") == ""
 }
 
 // `sent` has the values on each line that the filter has had so far.
@@ -800,7 +819,7 @@ fn Trial.check(self, buffer: u8) {
 }
 
 test "the whole program matches a simple model" (trial: Trial, buffer: u8) with scenarios {
-  with_tool(() => Trial { ..trial, extensions: [] }.check(buffer))
+  with_tool(() => Trial { ..trial, skips_blanks: false, extensions: [] }.check(buffer))
 }
 
 test "the whole program matches the model when it adds columns" (
@@ -808,9 +827,16 @@ test "the whole program matches the model when it adds columns" (
   first: Extension,
   buffer: u8,
 ) with scenarios {
-  with_tool(
-    () => Trial { ..trial, extensions: [first] + trial.extensions.first_items(2) }.check(buffer)
-  )
+  extensions = [first] + trial.extensions.first_items(2)
+  with_tool(() => Trial { ..trial, skips_blanks: false, extensions }.check(buffer))
+}
+
+test "the whole program matches the model when it skips blanks" (trial: Trial, buffer: u8)
+    with scenarios {
+  with_tool(() => {
+    Trial { ..trial, skips_blanks: true }.check(buffer)
+    Trial { ..trial, skips_blanks: true, extensions: [] }.check(buffer)
+  })
 }
 
 test "no table is published once all of its lines end with CR alone" (trial: Trial) with scenarios {
@@ -825,8 +851,8 @@ test "no table is published once all of its lines end with CR alone" (trial: Tri
 
 // Generated tables seldom have one field, where both ends of the table and of the line meet.
 test "the whole program matches the model for any answer in a table's only field" with scenarios {
-  (has_quotes, has_mark, has_last_ending) =
-    (each(false, true), each(false, true), each(false, true))
+  (has_quotes, has_mark, has_last_ending, skips_blanks) =
+    (each(false, true), each(false, true), each(false, true), each(false, true))
   with_tool(
     () => for cell in Cell.all {
       for reply in Reply.all {
@@ -836,6 +862,7 @@ test "the whole program matches the model for any answer in a table's only field
           has_mark,
           first_line_is_empty: false,
           has_header: false,
+          skips_blanks,
           rows: [Row { cells: [cell; 4], width: 1, ending: :unix }],
           short_row: 0,
           has_last_ending,

@@ -34,6 +34,28 @@ awk 'BEGIN {
 }' | cmp actual -
 test "$(wc -l < dates)" = 12
 
+# The answers stay in step through a long run of blanks, and through scattered ones.
+gaps() {
+  awk -v is_answered="$1" 'BEGIN {
+    split("|\"\"| |\" \t\"", blanks, "|")
+    for (i = 1; i <= 1000000; i++) {
+      has_one = i > 300000 && i % 10
+      has_two = i > 200000 && i % 3
+      one = has_one ? (is_answered ? ++ones ":" : "") i : blanks[i % 4 + 1]
+      two = has_two ? (is_answered ? "y" : "x") i % 7 : blanks[i % 4 + 1]
+      added = is_answered ? "," (has_one || has_two ? ++lines : "") : ""
+      print one "," two added
+    }
+  }'
+}
+
+gaps 0 | "$PROGRAM" -o actual --skip-blank \
+  -f 1 'awk "{ print NR \":\" \$0 }" | tac | tac' \
+  -p 2 'tee distinct | tr x y' \
+  -a 1,2 line 'awk "{ print NR }" | tac | tac'
+gaps 1 | cmp actual -
+test "$(wc -l < distinct)" = 7
+
 # Nothing is printed if the very last answer has a part too many, or the last record a field.
 code=0
 seq 1000000 | "$PROGRAM" -a 1 x 'sed "\$s/\$/\t/"' > actual 2> err || code=$?

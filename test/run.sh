@@ -50,6 +50,18 @@ printf 'Leeds\tElm\\tSt\nYork\tOak Rd\n' | cmp distinct -
   echo '"Oak Rd",YORK,Y,2,"Oak Rd, York"'
 } | cmp out -
 
+# `date` would take a blank for today.
+printf 'id,date\n1,6 Jan 2027\n2,\n3,""\n4,  \n5,9 Feb 2026\n6,6 Jan 2027\n' > orders
+expect_exit 0 "$PROGRAM" orders -H --skip-blank -p date 'tee distinct | date -f - +%F'
+printf 'id,date\n1,2027-01-06\n2,\n3,""\n4,  \n5,2026-02-09\n6,2027-01-06\n' | cmp out -
+printf '6 Jan 2027\n9 Feb 2026\n' | cmp distinct -
+
+# A filter that's sent nothing is still started.
+printf '1,\n2," "\n' > blanks
+expect_exit 0 "$PROGRAM" blanks --skip-blank -a 2 x 'tee unasked'
+printf '1,,\n2," ",\n' | cmp out -
+cmp unasked /dev/null
+
 expect_exit 0 "$PROGRAM" --help
 expect_text out usage
 
