@@ -64,7 +64,8 @@ fn Job.ask_filters(
     splitter.add(chunk)
     while splitter.next() {
       record = splitter.record()
-      for route in selection.routes_of(record) { pool.ask(route.filter, record.value(route.field)) }
+      selection.admit(record)
+      for route in selection.current { pool.ask(route.filter, record.value(route.field)) }
       if edit layout is some(columns) { ask_lookups(record, edit columns, edit pool) }
     }
 
@@ -129,7 +130,8 @@ fn Job.rebuild(
       invariant layout is not none or added.is_empty()
 
       record = splitter.record()
-      routes = selection.routes_of(record)
+      selection.admit(record)
+      routes = selection.current
       given = routes.map(route => answers.answer_to(route.filter, record.value(route.field)))
       if edit layout is some(columns) {
         added = values_added_to(record, edit columns, edit answers)

@@ -27,6 +27,8 @@ pub type Selection {
   pub readonly skips_blanks: Bool,
   pub readonly routes: List<Route>?,
   pub readonly headings: List<List<u8>>? = none,
+  // The latest record's own routes. Making a list for each record would slow down every run.
+  pub readonly current: List<Route> = [],
 }
   claim if @routes is some(routes) {
     are_in_order(routes) and are_chosen(routes, @choices, @headings)
@@ -44,17 +46,18 @@ pub fn Selection.new(choices: [Choice], has_header: Bool, skips_blanks: Bool) ->
   }
 }
 
-// Returns the routes of the table's next record, from left to right. The header and empty lines
-// have none, and nor has a blank field that's skipped.
-pub fn Selection.routes_of(edit self, record: Record) -> List<Route> {
+// Sets `current` to the routes of the table's next record, from left to right. The header and empty
+// lines have none, and nor has a blank field that's skipped.
+// It runs for every record, and a table of tiny ones takes longer if it isn't inlined.
+pub inline fn Selection.admit(edit self, record: Record) {
   spec is_blank = record.fields.is_empty()
   spec is_header = old @routes is none and not is_blank
   claim if succeeds {
-    if is_blank or is_header { result.is_empty() } else { @routes == result }
+    if is_blank or is_header { @current.is_empty() } else { @routes == @current }
   }
 
   claim if succeeds {
-    are_in_order(result) and every route in result { route.field < record.fields.size }
+    are_in_order(@current) and every route in @current { route.field < record.fields.size }
   }
 
   claim if succeeds and is_header {
@@ -64,13 +67,18 @@ pub fn Selection.routes_of(edit self, record: Record) -> List<Route> {
       and every i in 0..headings.size { headings[i] == record.value_at(i) }
   }
 
-  claim if is_header { @choices == old @choices } else { self == old self }
+  claim if is_header {
+    @choices == old @choices
+  } else {
+    self == Selection { ..old self, current: @current }
+  }
 
-  if record.fields.is_empty() { return [] }
+  @current.clear()
+  if record.fields.is_empty() { return }
   if @routes is none {
     headings = List.filled_by(record.fields.size, index => record.value(index))
     self = Selection { ..self, routes: resolve(@choices, headings), headings }
-    return []
+    return
   }
 
   routes = @routes else panic("the header has been seen")
@@ -78,10 +86,8 @@ pub fn Selection.routes_of(edit self, record: Record) -> List<Route> {
     fail ShortRecord { line: record.line, fields: record.fields.size, needed: last.field + 1 }
   }
 
-  if @skips_blanks {
-    routes.filter(route => not record.has_blank_value(route.field))
-  } else {
-    routes
+  for route in routes {
+    if not (@skips_blanks and record.has_blank_value(route.field)) { @current.push(route) }
   }
 }
 

@@ -14,7 +14,8 @@ fn routes_in(
   splitter.add(input.bytes)
   while splitter.next() {
     record = splitter.record()
-    shown.push(selection.routes_of(record).map(route => "{route.field}>{route.filter}").join(" "))
+    selection.admit(record)
+    shown.push(selection.current.map(route => "{route.field}>{route.filter}").join(" "))
   }
 
   shown
