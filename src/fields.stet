@@ -73,6 +73,12 @@ pub fn Dialect.value_of(self, field: [u8]) -> List<u8> {
 // Whether a whole field says nothing but spaces and tabs. A doubled quote is no more blank than the
 // one that it stands for, so the value needn't be worked out.
 pub fn Dialect.has_blank_value(self, field: [u8]) -> Bool {
+  proved require @is_field(field)
+
+  claim result == is_blank(@meaning(field)) by {
+    if @opens_quote(field) { blanks_are_not_doubled(field, 1) }
+  }
+
   inside = if @is_quoted(field) { field[1..field.size - 1] } else { field }
   inside.all(byte => byte == ' ' or byte == '\t')
 }
@@ -154,6 +160,10 @@ pub spec fn Dialect.meaning(self, field: [u8]) -> [u8] {
   if @opens_quote(field) { undoubled(field, 1) } else { field }
 }
 
+pub spec fn is_blank(value: [u8]) -> Bool {
+  every byte in value { byte == ' ' or byte == '\t' }
+}
+
 // It's quoted only if it holds the delimiter, a quote, a line feed or a carriage return.
 pub spec fn Dialect.plainest_field_for(self, value: [u8]) -> [u8] {
   is_awkward = value.has(@delimiter) or value.has('"') or value.has('\n') or value.has('\r')
@@ -231,6 +241,16 @@ proof fn quotes_read_back(value: [u8], field: [u8], at: Int) {
   if value.size > 0 {
     quotes_read_back(value[1..], field, at + if value[0] == '"' { 2 } else { 1 })
   }
+}
+
+proof fn blanks_are_not_doubled(field: [u8], at: Int) {
+  require 0 <= at < field.size
+
+  decreases field.size - at
+
+  claim is_blank(undoubled(field, at)) == is_blank(field[at..field.size - 1])
+
+  if at + 1 < field.size { blanks_are_not_doubled(field, at + 1) }
 }
 
 proof fn quotes_close(value: [u8], text: [u8], at: Int) {

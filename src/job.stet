@@ -50,11 +50,18 @@ fn Job.ask_filters(
   edit waiting: Spool,
   edit pool: Pool,
 ) -> Answers {
+  proved require selection.skips_blanks == @skips_blanks
+
   // No filter is dropped on the way, so every one of them has ended well.
   claim if succeeds { result.count() == (old pool).count() }
 
+  // A blank value is never sent if blanks are skipped.
+  claim before Pool.ask(_, _, value) { not (@skips_blanks and fields.is_blank(value)) }
+
   var splitter = Splitter.new(@dialect), layout = copy @layout
   loop {
+    invariant selection.skips_blanks == @skips_blanks
+
     chunk: List<u8>? = match pool.serve_during(() => read_chunk(edit input)) {
       :chunk(bytes) => bytes
       :end => none
@@ -63,6 +70,8 @@ fn Job.ask_filters(
 
     splitter.add(chunk)
     while splitter.next() {
+      invariant selection.skips_blanks == @skips_blanks
+
       record = splitter.record()
       selection.admit(record)
       for route in selection.current { pool.ask(route.filter, record.value(route.field)) }
@@ -76,16 +85,20 @@ fn Job.ask_filters(
 }
 
 fn ask_lookups(record: Record, edit layout: Layout, edit pool: Pool) {
-  // Each filter is asked about this record's own values, unless it's the header or an empty line.
+  // Each filter is asked about this record's own values, unless it's the header or an empty line,
+  // or they're skipped.
   spec is_header = old layout.has_header and old layout.width is none
   claim if record.fields.is_empty() or is_header {
     Pool.ask_together never called
   } else if succeeds {
-    Pool.ask_together.calls.size == layout.lookups.size and every lookup in layout.lookups {
-      any Pool.ask_together(_, filter, values) returned _ {
-        filter == lookup.filter and lookup.are_values_in(values, record)
+    Pool.ask_together.calls.size
+        == layout.lookups.count(lookup => not layout.is_skipped(lookup, record))
+      and every lookup in layout.lookups {
+        layout.is_skipped(lookup, record)
+          or any Pool.ask_together(_, filter, values) returned _ {
+            filter == lookup.filter and lookup.are_values_in(values, record)
+          }
       }
-    }
   }
 
   if layout.admit(record) is not :body { return }
@@ -109,6 +122,13 @@ fn Job.rebuild(
   take answers: Answers,
   publish: fn([u8]) fails io.Error,
 ) {
+  proved require selection.skips_blanks == @skips_blanks
+
+  // Stitching changes only the fields that have routes, so a skipped blank comes out as it went in.
+  claim before stitch.put_record(_, record, routes, _, _) {
+    every route in routes { not (@skips_blanks and record.is_blank_at(route.field)) }
+  }
+
   // However long the answers are, the records that are done take no more memory than a queue may.
   claim before stitch.put_record(done, _, _, _, _) { done.size <= @memory_bytes }
 
@@ -121,6 +141,7 @@ fn Job.rebuild(
     // Nothing is carried over from one chunk to the next.
     invariant out.is_empty()
     invariant layout is not none or added.is_empty()
+    invariant selection.skips_blanks == @skips_blanks
 
     chunk = waiting.next()
     splitter.add(chunk)
@@ -128,6 +149,7 @@ fn Job.rebuild(
       // The prover can find this by itself, but takes a minute.
       invariant out.size <= @memory_bytes
       invariant layout is not none or added.is_empty()
+      invariant selection.skips_blanks == @skips_blanks
 
       record = splitter.record()
       selection.admit(record)
@@ -167,16 +189,28 @@ fn values_added_to(record: Record, edit layout: Layout, edit answers: Answers) -
       and record.fields.size + result.size == width + layout.new_columns()
   }
 
-  // A filter's columns hold its answer to this record's own values.
+  // A filter's columns hold its answer to this record's own values, or are empty if it wasn't
+  // asked.
   spec is_header = old layout.has_header and old layout.width is none
   claim if succeeds and not record.fields.is_empty() and not is_header {
+    new_values = result[width - record.fields.size..]
     every i, lookup in layout.lookups {
-      any Answers.parts_for(_, filter, values) returned parts {
-        filter == lookup.filter
-          and lookup.are_values_in(values, record)
-          and layout.are_in_columns_of(i, parts, result[width - record.fields.size..])
+      if layout.is_skipped(lookup, record) {
+        layout.are_in_columns_of(i, layout.additions[i].empty_parts(), new_values)
+      } else {
+        any Answers.parts_for(_, filter, values) returned parts {
+          filter == lookup.filter
+            and lookup.are_values_in(values, record)
+            and layout.are_in_columns_of(i, parts, new_values)
+        }
       }
     }
+  }
+
+  // A line that wasn't sent uses up no answer.
+  claim if succeeds and not record.fields.is_empty() and not is_header {
+    Answers.parts_for.calls.size
+      == layout.lookups.count(lookup => not layout.is_skipped(lookup, record))
   }
 
   match layout.admit(record) {
@@ -186,17 +220,24 @@ fn values_added_to(record: Record, edit layout: Layout, edit answers: Answers) -
       var given = List<List<List<u8>>>()
       for at, lookup in layout.lookups {
         invariant given.size == at and every i in 0..at {
-          any Answers.parts_for(_, filter, values) returned parts {
-            filter == layout.lookups[i].filter
-              and layout.lookups[i].are_values_in(values, record)
-              and parts == given[i]
+          if layout.is_skipped(layout.lookups[i], record) {
+            given[i] == layout.additions[i].empty_parts()
+          } else {
+            any Answers.parts_for(_, filter, values) returned parts {
+              filter == layout.lookups[i].filter
+                and layout.lookups[i].are_values_in(values, record)
+                and parts == given[i]
+            }
           }
         }
+
+        invariant Answers.parts_for.calls.size
+          == layout.lookups[..at].count(earlier => not layout.is_skipped(earlier, record))
 
         // A line that wasn't sent has no answer, but the record has to be as wide as the others.
         given.push(
           if layout.skips(lookup, record) {
-            List.filled(layout.additions[at].names.size, List<u8>())
+            layout.additions[at].empty_parts()
           } else {
             answers.parts_for(lookup.filter, lookup.values_in(record))
           }

@@ -50,6 +50,8 @@ pub fn Layout.new(
     result.additions == additions and result.has_header == has_header and result.width is none
   }
 
+  claim if succeeds { result.skips_blanks == skips_blanks }
+
   var seen = Set<List<u8>>()
   for name in names_in(additions) {
     if not seen.add(name) { fail BadName { name, mistake: :given_twice } }
@@ -66,16 +68,17 @@ pub fn Layout.new(
 
 // Checks that the table's next record fits, and returns what it is to the new columns.
 pub fn Layout.admit(edit self, record: Record) -> Role {
-  spec is_blank = record.fields.is_empty()
-  spec is_header = old @has_header and old @width is none and not is_blank
+  spec is_empty_line = record.fields.is_empty()
+  spec is_header = old @has_header and old @width is none and not is_empty_line
   claim if succeeds {
-    (result is :empty_line) == is_blank and (result is :header) == is_header
+    (result is :empty_line) == is_empty_line and (result is :header) == is_header
   }
 
   claim @additions == old @additions and @has_header == old @has_header
+  claim @skips_blanks == old @skips_blanks
 
   // The first record sets the width, and nothing changes after it.
-  claim if is_blank or old @width is not none {
+  claim if is_empty_line or old @width is not none {
     self == old self
   } else {
     fails or @width == record.fields.size
@@ -88,7 +91,7 @@ pub fn Layout.admit(edit self, record: Record) -> Role {
   }
 
   // Any other record is refused just if it's too long, or lacks a field that's looked up.
-  claim if not is_blank and not is_header {
+  claim if not is_empty_line and not is_header {
     succeeds
       == (record.fields.size <= (old @width else record.fields.size) and every lookup in @lookups {
         every field in lookup.fields { field < record.fields.size }
@@ -124,6 +127,8 @@ pub fn Layout.admit(edit self, record: Record) -> Role {
 
 // Whether this record's line is kept from the lookup's filter. Both passes go by this.
 pub fn Layout.skips(self, lookup: Lookup, record: Record) -> Bool {
+  claim result == @is_skipped(lookup, record)
+
   @skips_blanks and lookup.fields.all(field => record.has_blank_value(field))
 }
 
@@ -155,6 +160,13 @@ pub fn Layout.added_to(self, record: Record, take answers: List<List<List<u8>>>)
   }
 
   added
+}
+
+// What stands in the new columns of a record whose line was skipped.
+pub fn Addition.empty_parts(self) -> List<List<u8>> {
+  claim result.size == @names.size and every part in result { part.is_empty() }
+
+  List.filled(@names.size, List<u8>())
 }
 
 // The values as they are in the input, whatever is going to overwrite them.
@@ -195,6 +207,10 @@ pub spec fn Layout.are_in_columns_of(
   row: [List<u8>],
 ) -> Bool {
   stand_at(values, names_before(addition, @additions), row)
+}
+
+pub spec fn Layout.is_skipped(self, lookup: Lookup, record: Record) -> Bool {
+  @skips_blanks and every field in lookup.fields { record.is_blank_at(field) }
 }
 
 pub spec fn Lookup.are_values_in(self, values: [List<u8>], record: Record) -> Bool {

@@ -29,11 +29,17 @@ pub fn Record.value(self, index: Size) -> List<u8> {
   @dialect.value_of(@field(index))
 }
 
-pub fn Record.has_blank_value(self, index: Size) -> Bool { @dialect.has_blank_value(@field(index)) }
+pub fn Record.has_blank_value(self, index: Size) -> Bool {
+  claim result == @is_blank_at(index)
+
+  @dialect.has_blank_value(@field(index))
+}
 
 pub spec fn Record.value_at(self, index: Int) -> [u8] {
   @dialect.meaning(@row().fields.get(index) else [])
 }
+
+pub spec fn Record.is_blank_at(self, index: Int) -> Bool { fields.is_blank(@value_at(index)) }
 
 pub table Damage   | message: Str {
   unclosed_quote   | "a quote is never closed"

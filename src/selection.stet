@@ -39,6 +39,8 @@ pub fn Selection.new(choices: [Choice], has_header: Bool, skips_blanks: Bool) ->
     result.choices == choices and result.headings is none and (result.routes is none) == has_header
   }
 
+  claim if succeeds { result.skips_blanks == skips_blanks }
+
   Selection {
     choices,
     skips_blanks,
@@ -50,10 +52,23 @@ pub fn Selection.new(choices: [Choice], has_header: Bool, skips_blanks: Bool) ->
 // lines have none, and nor has a blank field that's skipped.
 // It runs for every record, and a table of tiny ones takes longer if it isn't inlined.
 pub inline fn Selection.admit(edit self, record: Record) {
-  spec is_blank = record.fields.is_empty()
-  spec is_header = old @routes is none and not is_blank
+  spec is_empty_line = record.fields.is_empty()
+  spec is_header = old @routes is none and not is_empty_line
   claim if succeeds {
-    if is_blank or is_header { @current.is_empty() } else { @routes == @current }
+    if is_empty_line or is_header {
+      @current.is_empty()
+    } else {
+      @routes is some(routes)
+        and @current
+          == routes.filter(route => not (@skips_blanks and record.is_blank_at(route.field)))
+    }
+  }
+
+  claim every route in @current { not (@skips_blanks and record.is_blank_at(route.field)) }
+
+  // A missing field isn't a blank one.
+  claim if not is_empty_line and old @routes is some(routes) {
+    succeeds == every route in routes { route.field < record.fields.size }
   }
 
   claim if succeeds {
@@ -68,7 +83,7 @@ pub inline fn Selection.admit(edit self, record: Record) {
   }
 
   claim if is_header {
-    @choices == old @choices
+    @choices == old @choices and @skips_blanks == old @skips_blanks
   } else {
     self == Selection { ..old self, current: @current }
   }
