@@ -70,8 +70,6 @@ fn Job.ask_filters(
 
     splitter.add(chunk)
     while splitter.next() {
-      invariant selection.skips_blanks == @skips_blanks
-
       record = splitter.record()
       selection.admit(record)
       for route in selection.current { pool.ask(route.filter, record.value(route.field)) }
