@@ -20,6 +20,7 @@ Linux.
 | `-p COLUMNS COMMAND` | The same for a *pure* filter, whose answer depends on the value alone. It gets each value once. |
 | `-a COLUMNS NAMES COMMAND` | Sends these columns together, on one line for each record, and adds the answers as the new columns NAMES. Also `--add`. |
 | `-A COLUMNS NAMES COMMAND` | The same for a pure filter. It gets each distinct line once. Also `--add-pure`. |
+| `--skip-blank` | Sends no filter a value that's empty or has only spaces and tabs, and leaves its field as it is. |
 | `-o FILE` | Publishes to this file, which is replaced atomically and may be the input. Without it, standard output. |
 | `-H`, `--header` | Keeps the first record from the filters, and lets its headings name the columns. |
 | `-d CHAR` | The delimiter, or `tab`. It's a comma by default. |
@@ -59,6 +60,30 @@ When columns are added, the first record, header or not, sets the table's width.
 filled up with empty fields before its new ones, unless it lacks a chosen column, which is an error.
 So is a longer record.
 
+## Leaving blanks alone
+`date` takes an empty line for today, so a blank date is better not sent:
+
+    $ printf 'id,date\n1,6 Jan 2027\n2,\n3,""\n4,9 Feb 2026\n' > tmp/dates.csv
+    $ pipefield tmp/dates.csv -H --skip-blank -p date 'date -f - +%F'
+    id,date
+    1,2027-01-06
+    2,
+    3,""
+    4,2026-02-09
+
+A value is blank if, without its quotes, it's empty or has only spaces and tabs. Any other byte,
+even a line feed, makes it not blank. `--skip-blank` applies to every filter of the run:
+- `-f` and `-p` aren't sent a blank value, and its field comes out byte for byte. The record's other
+  chosen values are sent as usual.
+- `-a` and `-A` aren't sent a line whose values are all blank, and that filter's new fields are left
+  empty. Any other line is sent whole, blanks included.
+- A record for which nothing is sent is copied as it came. If columns are added, it still gains
+  empty fields, so that it's as wide as the others.
+
+A filter has to answer just the lines that it was sent, and messages count only those. One that's
+sent nothing is still started and judged. A blank answer is written like any other. A missing field
+isn't a blank one, so a record that lacks a chosen column is still an error.
+
 ## Line endings
 Lines have to end with LF or CR LF, though the last needs neither. A table whose lines end with CR
 alone, as "CSV (Macintosh)" has them, is refused. The rule is that a table is malformed if its first
@@ -74,10 +99,10 @@ every other table, a carriage return by itself is data.
 A filter reads one value on each line, without its quotes. It has to write one line for each, in
 the same order, and exit with 0. It may answer at once or hold everything until its input ends.
 
-A filter for `-a` or `-A` reads one line for each record. It has the values in the order of COLUMNS,
-with a tab between them. Each answer has one part for each name, also with a tab between them, or is
-an empty line, which leaves every part empty. Any other number of parts is the filter's fault. In an
-answer for `-f` or `-p`, a tab is data.
+A filter for `-a` or `-A` reads one line for each record that isn't skipped. It has the values in
+the order of COLUMNS, with a tab between them. Each answer has one part for each name, also with a
+tab between them, or is an empty line, which leaves every part empty. Any other number of parts is
+the filter's fault. In an answer for `-f` or `-p`, a tab is data.
 
 In both directions, a backslash, line feed, carriage return, tab and NUL are spelled `\\`, `\n`,
 `\r`, `\t` and `\0`. An answer may also use `\N`, `\R` and `\T`. Any other backslash is an error.
@@ -105,9 +130,10 @@ Proved:
   to its end. The rule under "Line endings" refuses every table that it describes, unless its quotes
   are refused first, and no other. The exit code and the message are only tested.
 - **Choosing (1, 9).** A record's routes lead from just the chosen columns to their filters, each
-  once, from left to right. A column is chosen only by its number, or by its heading if that isn't
-  empty. A number is never taken for a heading. Turning the command line into choices, and refusing
-  one with an empty name, are only tested, and so is that a good choice is never refused.
+  once, from left to right, apart from skipped blanks. A column is chosen only by its number, or by
+  its heading if that isn't empty. A number is never taken for a heading. Turning the command line
+  into choices, and refusing one with an empty name, are only tested, and so is that a good choice
+  is never refused.
 - **Stitching (1, 4, 5).** Wherever a rebuilt record stands in the table, it reads back as one
   record, with each answer in its own field and every other byte as it was. An answer that equals
   its value keeps its spelling, and stitching never refuses it. The one exception to reading back is
@@ -118,14 +144,21 @@ Proved:
 - **Adding columns (10, 11).** The first record sets the width. Every record, header or not, reads
   back with that many fields and then one for each new name, quoted only if it has to be. A record
   other than the header is refused for its width just if it's longer, or lacks a column that's read.
-  Each filter is asked about the record's input values, in the order of COLUMNS. The parts that it
-  returns for them stand in the columns that have its names, and any filling is empty. A header that
-  already has a new name is refused. Turning the command line into these filters and names, and
-  refusing a name that's empty, given twice or can't be written, are only tested. So are that a good
-  header is never refused, and that an overwritten field is spelled as it is without new columns.
-- **Asking (5, 6).** What's queued for a filter is exactly one line for each value, or for each
-  record's values if it adds columns, in order, and that line reads back as them. A pure filter's
-  repeats are left out, and nothing else is. Writing the queue to the filter's pipe is only tested.
+  Each filter is asked about the record's input values, in the order of COLUMNS, unless they're
+  skipped. The parts that it returns for them stand in the columns that have its names, and any
+  filling is empty. A header that already has a new name is refused. Turning the command line into
+  these filters and names, and refusing a name that's empty, given twice or can't be written, are
+  only tested. So are that a good header is never refused, and that an overwritten field is spelled
+  as it is without new columns.
+- **Skipping blanks (6, 12).** A chosen field loses its route just if blanks are skipped and its
+  value has nothing but spaces and tabs. Such a value is never sent to `-f` or `-p`, and stitching
+  keeps its field's bytes. A line for new columns is skipped just if blanks are and all of its
+  values are blank. It then uses up no answer, and its new fields are empty. A record that lacks a
+  chosen column is refused, blank or not. That the option turns all this on is only tested.
+- **Asking (5, 6).** What's queued for a filter is exactly one line for each value that it's asked,
+  or for each record's values if it adds columns, in order, and that line reads back as them. A pure
+  filter's repeats are left out, and nothing else is. Writing the queue to the filter's pipe is only
+  tested.
 - **Answering (4, 11).** A pure filter's answer is taken from the line of its output that has the
   number of the line where those values were sent. Any other filter's answers are its lines, in
   order. An answer's parts are what's between its tabs, unescaped, or all empty for an empty line.
@@ -140,8 +173,8 @@ Proved:
 
 The proofs stop at the two loops in src/job.stet that join these steps. It's only tested that the
 second pass looks up the same values in the same order as the first asked them, that it stitches
-them into that record, and that it publishes each rebuilt record once. So is that a table that can't
-be read to its end fails the run.
+them into that record, and that it publishes each rebuilt record once. Rule 13 rests on that. It's
+also only tested that a table that can't be read to its end fails the run.
 
 Checked at run time, with a panic if it fails: each answer that's looked up is there and is spelled
 well, and a pure filter was asked its value. So is that an answer for new columns has one part for
@@ -151,8 +184,8 @@ Also only tested:
 - There's no deadlock (3), with real filters that hold back a million records or answer before
   reading.
 - The output, or the refusal, matches a simple model on generated tables. They vary the header, the
-  delimiter, the quotes, the byte-order mark, the records' widths, the line endings and the filters
-  that add columns.
+  delimiter, the quotes, the byte-order mark, the records' widths, the line endings, the filters
+  that add columns and whether blanks are skipped.
 - Nothing is printed when stitching refuses an answer, even the last one.
 - After a kill, a power cut or a failing disk, the output file is the old one or the whole new
   one (7).
