@@ -119,66 +119,65 @@ memory:
   pair
 
 ## What's proved, and what's only tested
-The numbers are those of the rules in NOTES.md. Each step below is proved for every input, of the
-calls that return. src/grammar.stet has the plain reader that says what a table means.
+Each step of a run is proved by itself, for every input. That the steps are joined up rightly is
+only tested. The proofs don't rule out a crash or a hang. The numbers are those of the rules in
+NOTES.md.
 
 Proved:
-- **Reading (1).** The records add up to the table, with no byte lost or repeated. Each record and
-  its fields are what the plain reader finds at that place, wherever the chunks of input ended. That
-  a well-formed table is never refused for its quotes is only tested.
-- **Line endings (8).** A table that ends with a carriage return and has no line feed is never read
-  to its end. The rule under "Line endings" refuses every table that it describes, unless its quotes
-  are refused first, and no other. The exit code and the message are only tested.
-- **Choosing (1, 9).** A record's routes lead from just the chosen columns to their filters, each
-  once, from left to right, apart from skipped blanks. A column is chosen only by its number, or by
-  its heading if that isn't empty. A number is never taken for a heading. Turning the command line
-  into choices, and refusing one with an empty name, are only tested, and so is that a good choice
-  is never refused.
-- **Stitching (1, 4, 5).** Wherever a rebuilt record stands in the table, it reads back as one
-  record, with each answer in its own field and every other byte as it was. An answer that equals
-  its value keeps its spelling, and stitching never refuses it. The one exception to reading back is
-  an empty answer for a record's only field with `--no-quotes` and no new columns, which leaves only
-  the line's ending. It's the plain reader that reads it back, and that doesn't apply the rule under
-  "Line endings". However long the answers are, no more than `--buffer` bytes of rebuilt records are
-  waiting to be passed on when the next is stitched.
-- **Adding columns (10, 11).** The first record sets the width. Every record, header or not, reads
-  back with that many fields and then one for each new name, quoted only if it has to be. A record
-  other than the header is refused for its width just if it's longer, or lacks a column that's read.
-  Each filter is asked about the record's input values, in the order of COLUMNS, unless they're
-  skipped. The parts that it returns for them stand in the columns that have its names, and any
-  filling is empty. A header that already has a new name is refused. Turning the command line into
-  these filters and names, and refusing a name that's empty, given twice or can't be written, are
-  only tested. So are that a good header is never refused, and that an overwritten field is spelled
-  as it is without new columns.
-- **Skipping blanks (6, 12).** A chosen field loses its route just if blanks are skipped and its
-  value has nothing but spaces and tabs. Such a value is never sent to `-f` or `-p`, and stitching
-  keeps its field's bytes. A line for new columns is skipped just if blanks are and all of its
-  values are blank. It then uses up no answer, and its new fields are empty. A record that lacks a
-  chosen column is refused, blank or not. That the option turns all this on is only tested.
-- **Asking (5, 6).** What's queued for a filter is exactly one line for each value that it's asked,
-  or for each record's values if it adds columns, in order, and that line reads back as them. A pure
-  filter's repeats are left out, and nothing else is. Writing the queue to the filter's pipe is only
-  tested.
-- **Answering (4, 11).** A pure filter's answer is taken from the line of its output that has the
-  number of the line where those values were sent. Any other filter's answers are its lines, in
-  order. An answer's parts are what's between its tabs, unescaped, or all empty for an empty line.
-  That the check on arrival refuses just the bad answers is only tested.
-- **Queues (1, 4).** A queue gives back what it was given, in order, and all of it. This and
-  Answering hold if the disk gives back what was written to the queue's file.
-- **Publishing (2, 7).** No byte of the table is published, the `-o` file isn't replaced, and the run
-  doesn't succeed, until every filter has exited with 0 and its count of lines equals its count of
-  values. The `-o` file is replaced only after the whole job has succeeded. Apart from starting
-  filters, the program changes files only by that save and by its queues. Collecting the filters'
-  output and exit codes is only tested, and so is the program's own exit code.
+- **Reading (1).** The records add up to the bytes that were read, with none lost or repeated. They
+  and their fields are those that the plain reader in src/grammar.stet finds, in whatever pieces the
+  input arrives. Nothing is proved about a file that changes while it's read, and one that's
+  rewritten then can come out as a mix of old and new (see REVIEWS.md).
+- **Line endings (8).** Reading refuses a table that ends with a carriage return and has no line
+  feed. The rule under "Line endings" refuses just the tables that it describes, unless their quotes
+  are refused first.
+- **Choosing (1, 9).** Just the chosen fields of a record are picked, each once and for its own
+  filter, from left to right, apart from skipped blanks. A column is chosen only by its number, or
+  by its heading if that isn't empty. A number is never taken for a heading.
+- **Skipping blanks (6, 12).** With `--skip-blank`, a blank value is never sent to `-f` or `-p`, and
+  stitching keeps its field's bytes. A line for `-a` or `-A` whose values are all blank isn't sent
+  and uses up no answer, and its new fields are empty. Nothing else is skipped as blank. A record
+  that lacks a chosen column is still refused.
+- **Asking (5, 6).** Each value that's handed to a filter is queued as one line, in order, and that
+  line reads back as the value. For `-a` and `-A`, the line has the record's input values, in the
+  order of COLUMNS. A pure filter's repeats are left out, and nothing else is.
+- **Answering (4, 11).** A pure filter's answer to the nth line that it was sent is the nth line of
+  its output. Any other filter's lines are used in order. An answer's parts are what's between its
+  tabs, unescaped, or all empty for an empty line.
+- **Stitching (1, 4, 5).** A rebuilt record reads back as one record, with each answer in its own
+  field and every other byte as it was. An answer that equals its value keeps its spelling, and
+  stitching never refuses it. With `--no-quotes` there are two exceptions to reading back:
+  - An empty answer for a record's only field leaves just the line's ending, unless columns are
+    added.
+  - A carriage return inside an answer can make a table that the rule under "Line endings" refuses.
+- **Adding columns (10, 11).** Every record, header or not, reads back with as many fields as the
+  first, and then one for each new name, quoted only if it has to be. Each filter's parts stand in
+  that filter's own columns. A record is refused if it's longer than the first or lacks a column
+  that's read, and so is a header that already has a new name.
+- **Queues (1, 4).** A queue gives back all that it was given, in order. This and Answering assume
+  that the disk gives back what was written to it. However long the answers are, no more than
+  `--buffer` bytes of rebuilt records wait to be passed on when the next is stitched.
+- **Publishing (2, 7).** No byte of the table is published, and the run doesn't succeed, until every
+  filter has exited with 0 and returned as many lines as it was sent. The `-o` file is replaced only
+  after the whole job has succeeded. The program itself writes no files but that one and its queues.
 
-The proofs stop at the two loops in src/job.stet that join these steps. It's only tested that the
-second pass looks up the same values in the same order as the first asked them, that it stitches
-them into that record, and that it publishes each rebuilt record once. Rule 13 rests on that. It's
-also only tested that a table that can't be read to its end fails the run.
+Checked at run time, with a panic if it fails: every answer that's needed is there and has no stray
+backslash. So is that an answer for new columns has one part for each name, and that each part can
+be written. Rule 10 rests on that.
 
-Checked at run time, with a panic if it fails: each answer that's looked up is there and is spelled
-well, and a pure filter was asked its value. So is that an answer for new columns has one part for
-each name, and that each can be written. Rule 10 rests on that.
+Only tested, around those steps:
+- **Joining them up.** The first pass over the table hands every picked value to its filter. The
+  second looks up the same values in the same order, gives stitching that record's answers, names or
+  empty filling, and publishes each record once. A table that can't be read to its end fails the
+  run. So rule 13, that every value gets its own answer, is only tested for a whole run.
+- **The command line.** The options turn into the right columns, filters, names and settings. A name
+  that's empty, given twice or can't be written is refused.
+- **Refusals.** A good table, header, choice of columns or answer is never refused, and a badly
+  spelled answer always is. Each refusal has the right message and exit code.
+- **Talking to filters.** Queued lines reach the filter's pipe, and its output and exit code are
+  collected.
+- **Spelling.** The escapes use the letters under "Writing a filter". An answer that overwrites a
+  field and differs from its value is quoted only if the field was, or if it has to be.
 
 Also only tested:
 - There's no deadlock (3), with real filters that hold back a million records or answer before
