@@ -1,0 +1,40 @@
+#!/bin/sh
+# Changes the table while the built program, $PROGRAM, works on it. The filters make the changes:
+# they start just before the reading does, and their input ends just after it.
+set -eu
+
+seq -f 'old,%07.0f' 3000000 > original
+sed s/old/new/ original > export
+
+# The table is dated long ago, so that a change gives it a new time however soon it comes.
+reset() {
+  cp "$1" table
+  touch -t 202001010000 table
+  echo old > out
+}
+
+expect_refusal() {
+  code=0
+  "$@" > printed 2> err || code=$?
+  if [ "$code" != 3 ] || ! grep -q changed err; then
+    echo "$*: expected a refusal for a change, but got exit code $code: $(cat err)"
+    exit 1
+  fi
+
+  test ! -s printed
+  test "$(cat out)" = old
+  test -z "$(ls -A | grep '^\.')"
+}
+
+# A new export of the same size is written over the table, or only its first byte is.
+for change in 'dd if=export of=table bs=1M' 'printf 9 | dd of=table'; do
+  reset original
+  expect_refusal "$PROGRAM" table -o out \
+    -f 2 "read -r v; $change conv=notrunc status=none; echo \"\$v\"; cat"
+done
+
+after_title() { { read -r _; "$@"; } < table; }
+
+# Standard input is emptied after a line has been read from it.
+reset original
+expect_refusal after_title "$PROGRAM" -o out -f 1 ': > table; cat'
