@@ -1,6 +1,9 @@
 // These tests run the real main on a simulated machine, where `shell` stands in for /bin/sh.
+import sim
 import unix
-import server/scenarios { CommandResult, main_host, read_file, run_command, start_command }
+import server/scenarios {
+  CommandResult, main_host, read_file, run_command, start_command, write_file,
+}
 
 // The filters that the tests use. All but `cat` read everything before they answer.
 fn shell() -> u8 {
@@ -507,6 +510,75 @@ test "whatever fails, the output file is the old one or the whole new table" wit
     scenarios.check_all_or_nothing("people -f 1 upper -p 2 cat --buffer 4 -o out", reads: [
       "out -f 1 cat",
     ])
+  })
+}
+
+// What another program may do to the table. `cut` leaves its last record without a second field.
+type Change = overwrite | append | cut | empty | touch | move_onto
+
+fn Change.applied_to(self, table: Str) -> Text {
+  match self {
+    :overwrite | :move_onto => table.replace("a", "b")
+    :append => "{table}9,z\n"
+    :cut => table.first_bytes(table.size - 3)
+    :empty => ""
+    :touch => table
+  }
+}
+
+fn Change.make(self, name: Path) {
+  main_host().run_function(() => @make_here(name) catch e { panic("can't change the table: {e}") })
+}
+
+fn Change.make_here(self, name: Path) {
+  changed = @applied_to(io.read_text(name))
+  if self == :move_onto { return io.save(name, changed) }
+  file = io.open_to_write(name)
+  file.write_at(0, changed)
+  file.resize(changed.size)
+}
+
+// Runs the command, and calls `meanwhile` just before its nth file operation. Returns none if it
+// doesn't have that many.
+fn run_disturbed(arguments: Str, operation: Int, meanwhile: concurrent fn()) -> CommandResult? {
+  (outcome, was_called) =
+    sim.pause_at_file_operation(operation, 1m, () => run_command(arguments), _ => meanwhile())
+  if was_called is none { none } else { outcome }
+}
+
+fn refused_as_changed(name: Str) -> CommandResult {
+  refused(3, "{name}: it has changed since it was read")
+}
+
+test "whenever a table changes, it's read whole before that, or whole after it, or refused"
+    with scenarios {
+  change = each(Change.all)
+  table = "{"a".repeat(97)},a\n".repeat(150)  // This takes several reads.
+  with_tool(() => {
+    var endings = List<Text>(), operation = 1
+    loop {
+      write_file("t", table)
+      write_file("out", "old")
+      outcome = run_disturbed("t -f 2 cat -o out", operation, () => change.make("t")) else break
+      if outcome == printed("") {
+        expect read_file("out") == table or read_file("out") == change.applied_to(table)
+        endings.push(if read_file("out") == table { "whole" } else { "changed first" })
+      } else if outcome == refused(2, "line 150: the record has 1 field, but column 2 is chosen") {
+        endings.push("changed first")
+      } else {
+        expect outcome == refused_as_changed("t") and read_file("out") == "old"
+        endings.push("refused")
+      }
+
+      operation += 1
+    }
+
+    endings.dedup()
+    expect endings.join(", ") == match change {
+      :move_onto => "changed first, whole"
+      :touch => "whole, refused, whole"
+      else => "changed first, refused, whole"
+    }
   })
 }
 

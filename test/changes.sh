@@ -38,3 +38,33 @@ after_title() { { read -r _; "$@"; } < table; }
 # Standard input is emptied after a line has been read from it.
 reset original
 expect_refusal after_title "$PROGRAM" -o out -f 1 ': > table; cat'
+
+named() { "$@" table; }
+named_by_descriptor() { "$@" /dev/fd/3 3< table; }
+redirected() { "$@" < table; }
+open_to_write() { "$@" <> table; }
+
+# However a file is given, any change of its size or its time is refused. That goes even if what's
+# read after it would be malformed, or the file has lost its name.
+for given in named named_by_descriptor redirected after_title open_to_write; do
+  for change in \
+    'touch table' \
+    'echo new,1 >> table' \
+    'echo new,1 >> table; touch -t 202001010000 table' \
+    'truncate -s -9 table' \
+    'mv table moved; echo new,1 >> moved' \
+    '{ rm table; echo new,1; } >> table'
+  do
+    reset original
+    expect_refusal $given "$PROGRAM" -f 2 "$change; cat"
+  done
+done
+
+# Nothing else is refused: not another file under its name, nor new permissions, nor a later change.
+head -n 500000 original > shorter
+for given in named named_by_descriptor redirected after_title open_to_write; do
+  reset shorter
+  $given "$PROGRAM" -o out \
+    -f 2 'chmod 600 table; mv table moved; echo new,1 > table; cat; echo new,1 >> moved'
+  if [ $given = after_title ]; then sed 1d shorter | cmp out -; else cmp out shorter; fi
+done
