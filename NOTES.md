@@ -25,6 +25,7 @@
 11. A record's new fields answer that record's own input values.
 12. With `--skip-blank`, a blank field comes out byte for byte as it went in.
 13. Every value that's sent gets its own answer, however many blanks were skipped before it.
+14. A table whose size or modification time changed while it was read is never published.
 
 ## Other rules
 Tables
@@ -43,7 +44,8 @@ Tables
   that never ends its line can use all of the memory.
 - A number always means a column's position. Choose a column by number if its heading is a number,
   has a comma or is repeated. No column may be overwritten twice.
-- A file that's cut short while it's being read is an error.
+- A change to the table is noticed at the next read, and comes before any fault in what's read
+  then. A fault that was found earlier has already ended the run.
 
 Answers
 - A filter that overwrites several columns gets each record's values from left to right.

@@ -31,7 +31,7 @@ An empty name is never a column, so COLUMNS can't be empty, begin or end with a 
 commas in a row. Choose a column that has no heading by its number.
 
 The exit code is 0 if the table was published, 1 if a filter was at fault, 2 for a wrong command
-line or a malformed table, and 3 if a file couldn't be read or written.
+line or a malformed table, and 3 if a file couldn't be read or written, or the table changed.
 
 A symbolic link that leads out of /tmp or `$TMPDIR` is refused with "access is denied", on the way
 to the table, the `-o` file or `$TMPDIR` itself. Give the real path, as `realpath` prints it.
@@ -95,6 +95,17 @@ end, unless that only ends an empty line before the first record. A quote right 
 return doesn't open a field, so a line feed in a later line's first cell is outside quotes too. In
 every other table, a carriage return by itself is data.
 
+## A table that changes during the run
+A table that's a regular file, named or on standard input, is refused if its size or modification
+time changes between the start and the end of reading it. The exit code is 3, nothing is published,
+and the message says that it "changed". That includes a file that only grew, so **a live log has to
+come through a pipe**. A change after the reading has ended doesn't matter, nor does moving another
+file onto the table's name.
+
+A change that keeps both the size and the time isn't seen. Standard input that's already partly
+read, or is open for writing too, is looked at through /dev/stdin. On a system that lacks that, it's
+taken for a pipe.
+
 ## Writing a filter
 A filter reads one value on each line, without its quotes. It has to write one line for each, in
 the same order, and exit with 0. It may answer at once or hold everything until its input ends.
@@ -126,8 +137,10 @@ NOTES.md.
 Proved:
 - **Reading (1).** The records add up to the bytes that were read, with none lost or repeated. They
   and their fields are those that the plain reader in src/grammar.stet finds, in whatever pieces the
-  input arrives. Nothing is proved about a file that changes while it's read, and one that's
-  rewritten then can come out as a mix of old and new (see REVIEWS.md).
+  input arrives.
+- **Changes while reading (14).** No bytes of a regular file are used, and nor is its end, unless a
+  look after that read found the size and the time that it had at the start. That the look is at the
+  right file is only tested.
 - **Line endings (8).** Reading refuses a table that ends with a carriage return and has no line
   feed. The rule under "Line endings" refuses just the tables that it describes, unless their quotes
   are refused first.

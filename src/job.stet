@@ -8,6 +8,7 @@ import ./filters { Answers, Declared, Interrupted, Pool }
 import ./layout { Layout }
 import ./records { Record, Splitter }
 import ./selection { Choice, Selection }
+import ./source { Source }
 import ./spool { Spool }
 import ./stitch { Unwritable }
 
@@ -21,10 +22,8 @@ pub data Job {
   memory_bytes: Size,
 }
 
-type Arrival = chunk(List<u8>) | end | not_yet
-
 // Passes the rebuilt table to `publish`, a piece at a time.
-pub fn Job.run(self, take input: io.Reader, publish: fn([u8]) fails io.Error) {
+pub fn Job.run(self, take input: Source, publish: fn([u8]) fails io.Error) {
   // Only `rebuild` publishes, and an output file is committed only if this succeeds.
   claim before Job.rebuild(_, _, _, _, _) { Pool.finish returned _ }
   claim if succeeds { Pool.finish returned _ }
@@ -45,7 +44,7 @@ pub fn Job.run(self, take input: io.Reader, publish: fn([u8]) fails io.Error) {
 
 fn Job.ask_filters(
   self,
-  take input: io.Reader,
+  take input: Source,
   take selection: Selection,
   edit waiting: Spool,
   edit pool: Pool,
@@ -55,6 +54,9 @@ fn Job.ask_filters(
   // No filter is dropped on the way, so every one of them has ended well.
   claim if succeeds { result.count() == (old pool).count() }
 
+  // The table was read to its end, which is where a file is looked at for the last time.
+  claim if succeeds { last Source.next returned :end }
+
   // A blank value is never sent if blanks are skipped.
   claim before Pool.ask(_, _, value) { not (@skips_blanks and fields.is_blank(value)) }
 
@@ -62,7 +64,7 @@ fn Job.ask_filters(
   loop {
     invariant selection.skips_blanks == @skips_blanks
 
-    chunk: List<u8>? = match pool.serve_during(() => read_chunk(edit input)) {
+    chunk: List<u8>? = match pool.serve_during(() => input.next()) {
       :chunk(bytes) => bytes
       :end => none
       :not_yet => continue
@@ -105,12 +107,6 @@ fn ask_lookups(record: Record, edit layout: Layout, edit pool: Pool) {
       pool.ask_together(lookup.filter, lookup.values_in(record))
     }
   }
-}
-
-// A read that's canceled loses nothing.
-fn read_chunk(edit input: io.Reader) -> Arrival {
-  chunk = input.next() catch io.Error { reason: :canceled, .. } { return :not_yet }
-  :chunk(chunk else return :end)
 }
 
 fn Job.rebuild(

@@ -24,7 +24,7 @@ fn pieces_for(table: Str, output: Str, is_pure: Bool, memory_bytes: Size) -> Lis
   }
 
   var pieces = List<List<u8>>()
-  job.run(io.reader("table"), piece => pieces.push(piece))
+  job.run(Source.open("table"), piece => pieces.push(piece))
   pieces
 }
 

@@ -13,6 +13,7 @@ import ./layout { Addition, BadName, Layout, LongRecord }
 import ./messages
 import ./records { Malformed }
 import ./selection { BadColumn, Choice, ColumnName, ShortRecord }
+import ./source { Source }
 import ./spool { Spool }
 
 // Sends chosen fields of a delimited table through filters, and stitches the answers back in.
@@ -133,7 +134,7 @@ fn run(options: Options) {
 
   planned = job_for(options)
   io.save_or_print(options.output?.path(), add => {
-    planned.run(io.reader_or_stdin(options.file?.path()), piece => publish(piece, add))
+    planned.run(Source.open(options.file?.path()), piece => publish(piece, add))
   })
 }
 
