@@ -68,3 +68,20 @@ for given in named named_by_descriptor redirected after_title open_to_write; do
     -f 2 'chmod 600 table; mv table moved; echo new,1 > table; cat; echo new,1 >> moved'
   if [ $given = after_title ]; then sed 1d shorter | cmp out -; else cmp out shorter; fi
 done
+
+printf '1,a\n2,b\n' > pair
+
+# A record that's added while the filter works isn't wiped out, and the table can still be read.
+reset pair
+expect_refusal "$PROGRAM" table -f 2 'tr a-z A-Z; echo 3,c >> table' -o table
+test "$("$PROGRAM" table -f 1 cat)" = "$(printf '1,a\n2,b\n3,c')"
+
+# Nor is a file that has taken its name.
+reset pair
+expect_refusal "$PROGRAM" table -f 2 'tr a-z A-Z; echo 9,z > other; mv other table' -o ./table
+test "$(cat table)" = 9,z
+
+# Neither matters if the table is printed.
+reset pair
+"$PROGRAM" table -f 2 'tr a-z A-Z; echo 3,c >> table' > printed
+printf '1,A\n2,B\n' | cmp printed -
