@@ -14,9 +14,10 @@ fn shell() -> u8 {
   }
 
   lines = io.read_stdin().split_inclusive('\n').map(line => copy line)
+  if command == "slow-upper" { _ = tasks.sleep(1h) }
   answers = match "{command}" {
     name if Reply.from_name(name) is some(reply) => lines.map(_ => concat([reply.line, "\n"]))
-    "upper" | "upper-and-fail" => lines.map(line => line.upper_ascii())
+    "upper" | "slow-upper" | "upper-and-fail" => lines.map(line => line.upper_ascii())
     "number" => List.filled_by(lines.size, index => concat(["{index + 1}:", lines[index]]))
     "count" => List.filled_by(lines.size, index => concat(["{index + 1}\n"]))
     "place" => List.filled_by(lines.size, index => {
@@ -518,7 +519,7 @@ type Change = overwrite | append | cut | empty | touch | move_onto
 
 fn Change.applied_to(self, table: Str) -> Text {
   match self {
-    :overwrite | :move_onto => table.replace("a", "b")
+    :overwrite | :move_onto => table.replace("a", "b").replace("A", "c")
     :append => "{table}9,z\n"
     :cut => table.first_bytes(table.size - 3)
     :empty => ""
@@ -579,6 +580,50 @@ test "whenever a table changes, it's read whole before that, or whole after it, 
       :touch => "whole, refused, whole"
       else => "changed first, refused, whole"
     }
+  })
+}
+
+test "whenever a table changes, publishing onto it wipes that out only at the very rename"
+    with scenarios {
+  change = each(Change.append, :overwrite, :move_onto)
+  (table, changed) = ("1,a\n", change.applied_to("1,a\n"))
+  with_tool(() => {
+    write_file("t", table)
+    names_before = file_names()
+    var endings = List<Text>(), operation = 1
+    loop {
+      write_file("t", table)
+      outcome = run_disturbed("t -f 2 upper -o t", operation, () => change.make("t")) else break
+      found = read_file("t") else panic("the table is gone")
+      if outcome != printed("") {
+        expect outcome == refused_as_changed("t") and found == changed
+        endings.push("refused")
+      } else if found == changed.upper_ascii() {
+        endings.push("changed first")
+      } else {
+        endings.push(if found == table.upper_ascii() { "wiped out" } else { "changed later" })
+      }
+
+      expect file_names() == names_before
+      operation += 1
+    }
+
+    // No look can see a change that comes after it, but nothing slow may stand between the two.
+    expect endings.count(ending => ending == "wiped out") <= 1
+    endings.dedup()
+    expect endings.join(", ") == "changed first, refused, wiped out, changed later"
+  })
+}
+
+test "of two runs that replace the same table at once, neither loses the other's work"
+    with scenarios {
+  with_tool(() => {
+    write_file("t", "a,b\n")
+    slow = start_command("t -f 1 slow-upper -o t")
+    expect slow.wait_for_exit(1m) is none
+    expect run_command("t -f 2 upper -o t") == printed("")
+    expect slow.wait_for_exit(2h) == 3 and slow.stderr() == refused_as_changed("t").stderr
+    expect read_file("t") == "a,B\n"
   })
 }
 

@@ -85,3 +85,38 @@ test "$(cat table)" = 9,z
 reset pair
 "$PROGRAM" table -f 2 'tr a-z A-Z; echo 3,c >> table' > printed
 printf '1,A\n2,B\n' | cmp printed -
+
+# The table is the output by any name, however it's given, and is replaced only if it's unchanged.
+for given in named named_by_descriptor redirected after_title open_to_write; do
+  for output in table "$PWD/table" soft hard; do
+    reset pair
+    ln -sf table soft
+    ln -f table hard
+    expect_refusal $given "$PROGRAM" -f 2 'tr a-z A-Z; echo 3,c >> table' -o "$output"
+    printf '1,a\n2,b\n3,c\n' | cmp "$output" -
+
+    $given "$PROGRAM" -f 2 'tr a-z A-Z' -o "$output"
+    test "$(tail -n 2 "$output")" = "$(printf '2,B\n3,C')"
+  done
+
+  # It may come to be the output only during the run.
+  reset pair
+  expect_refusal $given "$PROGRAM" -f 2 'cat; mv table moved; echo 3,c >> moved' -o moved
+  printf '1,a\n2,b\n3,c\n' | cmp moved -
+
+  # A table that was removed isn't brought back.
+  reset pair
+  expect_refusal $given "$PROGRAM" -f 2 'cat; rm table' -o table
+  test ! -e table
+
+  # A new file isn't taken for the table, though a disk may give it the number of one that's gone.
+  reset pair
+  $given "$PROGRAM" -f 2 'cat; rm table; echo 9,z > fresh' -o fresh
+  test "$(tail -n 1 fresh)" = 2,b
+  rm fresh
+done
+
+# What's printed onto the table's end replaces nothing, and isn't taken for somebody else's change.
+reset pair
+"$PROGRAM" table -f 2 cat -o /dev/stdout >> table
+cat pair pair | cmp table -
