@@ -26,6 +26,7 @@
 12. With `--skip-blank`, a blank field comes out byte for byte as it went in.
 13. Every value that's sent gets its own answer, however many blanks were skipped before it.
 14. A table whose size or modification time changed while it was read is never published.
+15. Publishing onto my table never wipes out a record that was added while the filters worked.
 
 ## Other rules
 Tables
@@ -99,6 +100,10 @@ Files
   links too.
 
 Publishing
+- The `-o` file is the table's own if its name leads to the table at the start of the run, or at the
+  last look. That name is the one that has to lead there still: if it's a hard link, the table's
+  other names don't matter. A table that was removed isn't brought back.
+- What's printed replaces nothing, so it gets no last look, even with `>> table`.
 - Standard output gets nothing until all the answers are counted and none can be refused. A signal
   or an I/O error after that can still cut it short. If its reader closes it, the program says so
   and ends by SIGPIPE. If its reader has stalled, a signal takes three seconds to end the program.

@@ -100,11 +100,19 @@ A table that's a regular file, named or on standard input, is refused if its siz
 time changes between the start and the end of reading it. The exit code is 3, nothing is published,
 and the message says that it "changed". That includes a file that only grew, so **a live log has to
 come through a pipe**. A change after the reading has ended doesn't matter, nor does moving another
-file onto the table's name.
+file onto the table's name, unless the table is also the output.
 
-A change that keeps both the size and the time isn't seen. Standard input that's already partly
-read, or is open for writing too, is looked at through /dev/stdin. On a system that lacks that, it's
-taken for a pipe.
+When the `-o` file is the table's own, by any name or on standard input, it gets a last look just
+before it's replaced, when the new table is already on the disk. If its size or modification time
+has changed since reading began, or its name no longer leads to that file, the run is refused in the
+same way, and the file is left as it's found.
+
+The limits:
+- A change that keeps both the size and the time isn't seen. That can be one that puts the time
+  back, or one within a tick of the disk's clock after the change before it.
+- Nor is a change after the last look, so a program that still has the old file open writes in vain.
+- Standard input that's already partly read, or is open for writing too, is looked at through
+  /dev/stdin. On a system that lacks that, it's taken for a pipe.
 
 ## Writing a filter
 A filter reads one value on each line, without its quotes. It has to write one line for each, in
@@ -173,6 +181,9 @@ Proved:
 - **Publishing (2, 7).** No byte of the table is published, and the run doesn't succeed, until every
   filter has exited with 0 and returned as many lines as it was sent. The `-o` file is replaced only
   after the whole job has succeeded. The program itself writes no files but that one and its queues.
+- **The last look (15).** The look lets the `-o` file be replaced only if its name led to the table
+  neither then nor at the start, or leads to it with the size and the time that it had. That the
+  table is recognized at the start, and that every save passes through the look, is only tested.
 
 Checked at run time, with a panic if it fails: every answer that's needed is there and has no stray
 backslash. So is that an answer for new columns has one part for each name, and that each part can

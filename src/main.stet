@@ -9,6 +9,7 @@ import tasks
 import ./fields { Dialect }
 import ./filters { Declared, FilterFailed, Interrupted, Pool }
 import ./job { Job }
+import ./last_look
 import ./layout { Addition, BadName, Layout, LongRecord }
 import ./messages
 import ./records { Malformed }
@@ -124,7 +125,7 @@ fn job_for(options: Options) -> Job {
 }
 
 // The output is opened first, so that a wrong name is noticed before the filters do their work. A
-// file is replaced only if the job succeeds.
+// file is replaced only if the job succeeds, and the table's own only if it's unchanged.
 fn run(options: Options) {
   // Not a byte is published, and no file is replaced, until every filter has ended well.
   claim before publish(_, _) { Pool.finish returned _ }
@@ -133,8 +134,11 @@ fn run(options: Options) {
   claim if succeeds { Job.run returned _ }
 
   planned = job_for(options)
-  io.save_or_print(options.output?.path(), add => {
-    planned.run(Source.open(options.file?.path()), piece => publish(piece, add))
+  table = options.file?.path()
+
+  // allow(unused-provider): the last look is for the save alone, and not for the job's own files.
+  last_look.save_or_print(table, options.output?.path(), add => {
+    planned.run(Source.open(table), piece => publish(piece, add))
   })
 }
 
@@ -164,7 +168,13 @@ fn run_and_report(options: Options) -> u8 {
 }
 
 // Files are written only by the all-or-nothing save, and by spools, whose files have no name.
-claim never uses files except [files.read, io.save_or_print, exec.start, Spool.add, Spool.next]
+claim never uses files except [
+  files.read,
+  last_look.save_or_print,
+  exec.start,
+  Spool.add,
+  Spool.next,
+]
 
 // Apart from the help, nothing is printed but the table.
 claim never uses Stdout except [io.save_or_print, cli.read, cli.report]

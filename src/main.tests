@@ -542,6 +542,7 @@ fn Change.make_here(self, name: Path) {
 // Runs the command, and calls `meanwhile` just before its nth file operation. Returns none if it
 // doesn't have that many.
 fn run_disturbed(arguments: Str, operation: Int, meanwhile: concurrent fn()) -> CommandResult? {
+  scenarios.wait(1s)  // Within one tick of the disk's clock, a change would keep the file's time.
   (outcome, was_called) =
     sim.pause_at_file_operation(operation, 1m, () => run_command(arguments), _ => meanwhile())
   if was_called is none { none } else { outcome }

@@ -49,8 +49,13 @@ fn Source.refuse_if_changed(self) {
   }
 }
 
-fn is_unchanged(was: io.Stat, now: io.Stat?) -> Bool {
+pub fn is_unchanged(was: io.Stat, now: io.Stat?) -> Bool {
   now?.size == was.size and now?.modified == was.modified
+}
+
+pub fn look_before_opening(path: Path?) -> io.Stat? {
+  if path is some(named) { return io.stat(named) }
+  if Stdin.stat_file() is :ok(found) { found } else { look_at(none) }
 }
 
 fn look_at(file: read io.File?) -> io.Stat? {
