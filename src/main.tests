@@ -149,6 +149,23 @@ test "in any other table, a carriage return by itself is data" with scenarios {
   })
 }
 
+const refused_as_utf16 =
+  refused(2, "line 1: the table is UTF-16 (convert it to UTF-8 first, as iconv can)")
+
+test "a table in UTF-16 is refused" with scenarios {
+  with_tool(() => {
+    expect run_command("-f 1 letter", [0xff, 0xfe, 'a', 0, ',', 0, 'b', 0, '\n', 0])
+      == refused_as_utf16
+
+    write_file("big-end", [0xfe, 0xff, 0, 'a', 0, ',', 0, 'b', 0, '\n'])
+    expect run_command("big-end -H --no-quotes -f name cat -o out") == refused_as_utf16
+    expect read_file("out") == "old"
+
+    // These are the letters U+00FF and U+00FE in UTF-8.
+    expect run_command("-f 2 upper", "ÿþ,a\n") == printed("ÿþ,A\n")
+  })
+}
+
 const indexed = ",city\n0,Leeds\n1,York\n"
 
 fn expect_empty_name(arguments: Str, table: Str) {
