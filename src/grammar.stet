@@ -40,6 +40,12 @@ pub spec fn begins_with_mark(text: [u8]) -> Bool {
   text.size >= 3 and text[0] == 0xef and text[1] == 0xbb and text[2] == 0xbf
 }
 
+// In either byte order.
+pub spec fn is_utf16(text: [u8]) -> Bool {
+  text.size >= 2
+    and ((text[0] == 0xff and text[1] == 0xfe) or (text[0] == 0xfe and text[1] == 0xff))
+}
+
 // Whether the start of a table has nothing but empty lines, after any byte-order mark.
 pub spec fn has_no_record(text: [u8]) -> Bool {
   start = if begins_with_mark(text) { byte_order_mark.size } else { 0 }

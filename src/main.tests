@@ -2,7 +2,7 @@
 import sim
 import unix
 import server/scenarios {
-  CommandResult, main_host, read_file, run_command, start_command, write_file,
+  CommandResult, main_host, read_file, read_file_bytes, run_command, start_command, write_file,
 }
 
 // The filters that the tests use. All but `cat` read everything before they answer.
@@ -163,6 +163,20 @@ test "a table in UTF-16 is refused" with scenarios {
 
     // These are the letters U+00FF and U+00FE in UTF-8.
     expect run_command("-f 2 upper", "ÿþ,a\n") == printed("ÿþ,A\n")
+  })
+}
+
+test "the bytes of UTF-16's mark are data anywhere else, and in an answer" with scenarios {
+  mark: [u8; 2] = each([0xff, 0xfe], [0xfe, 0xff])
+  with_tool(() => {
+    for before in ["a", "a,", "a\n", "\n", "\u{feff}"] {
+      table = concat([before, mark, "\n"])
+      expect run_command("-f 1 cat -o out", table) == printed("")
+      expect read_file_bytes("out") == table
+    }
+
+    expect run_command("-f 1 backward -o out", concat(["a\n", mark, "\n"])) == printed("")
+    expect read_file_bytes("out") == concat([mark, "\na\n"])
   })
 }
 
@@ -981,6 +995,19 @@ test "no table is published once all of its lines end with CR alone" (trial: Tri
   with_tool(() => {
     outcome = run_command(trial.arguments(), table)
     expect outcome.exit_code == 2 and outcome.stdout == ""
+  })
+}
+
+test "no table is published after UTF-16's mark, whatever the options and its other faults" (
+  trial: Trial,
+  is_big_endian: Bool,
+  damage: List<u8>,
+) with scenarios {
+  if trial.needed_width() == 0 { return }
+
+  mark: [u8; 2] = if is_big_endian { [0xfe, 0xff] } else { [0xff, 0xfe] }
+  with_tool(() => {
+    expect run_command(trial.arguments(), concat([mark, trial.input(), damage])) == refused_as_utf16
   })
 }
 

@@ -85,6 +85,9 @@ pub type Splitter {
   // A table whose lines all end with CR alone is never read to its end.
   claim @found.has('\n') or @found.last() != '\r'
 
+  // Not one record is found in a table that begins with UTF-16's mark.
+  claim @found.is_empty() or not grammar.is_utf16(@received)
+
 pub fn Splitter.new(dialect: Dialect) -> Splitter {
   claim result.received.is_empty() and result.found.is_empty()
 
