@@ -6,6 +6,9 @@
   output as it came", but it would then be narrower than the others, against rule 10. So rule 10 is
   kept: the record's own bytes are copied, and it's filled up and widened like any other. In a run
   that adds no columns, it's copied exactly.
+- Should an answer be allowed to begin the output with UTF-16's mark? The ticket says that those
+  bytes are data in an answer, so rule 16 is taken to be about the table that's read, as rule 8 is.
+  Such an answer is written like any other, and the output would be refused if it were read again.
 
 ## Rules that must always hold
 1. Fields that I didn't select come out byte for byte as they went in.
@@ -27,6 +30,7 @@
 13. Every value that's sent gets its own answer, however many blanks were skipped before it.
 14. A table whose size or modification time changed while it was read is never published.
 15. Publishing onto my table never wipes out a record that was added while the filters worked.
+16. A table that begins with UTF-16's mark is never published.
 
 ## Other rules
 Tables
@@ -35,7 +39,7 @@ Tables
 - A table with no records isn't an error, and is published as it came.
 - A table that breaks README.md's rule on line endings is told so before it's told that it lacks a
   chosen column. If its quotes are wrong too, it's told that instead.
-- An empty line isn't a record, and passes through. So does a byte-order mark at the start.
+- An empty line isn't a record, and passes through. So does UTF-8's byte-order mark at the start.
 - A quote is special only at the start of a field. One that's never closed, or text after a closing
   quote, is an error in any column.
 - Unless columns are added, records may have different numbers of fields. One that lacks a chosen
@@ -53,7 +57,7 @@ Answers
 - An answer may end with LF or CR LF, and the last needs neither.
 - An answer that equals its value keeps the field's spelling. Any other is quoted if the field was,
   or if it has to be.
-- An answer that would begin the table with a byte-order mark is quoted. With `--no-quotes` it's
+- An answer that would begin the table with UTF-8's byte-order mark is quoted. With `--no-quotes` it's
   refused.
 - An empty answer for a record's only field is written as `""`. With `--no-quotes` it leaves only
   the line's ending. That line is no record if the table is read again, and a last line that had no

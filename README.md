@@ -95,6 +95,11 @@ end, unless that only ends an empty line before the first record. A quote right 
 return doesn't open a field, so a line feed in a later line's first cell is outside quotes too. In
 every other table, a carriage return by itself is data.
 
+## UTF-16
+A table that begins with UTF-16's mark, the bytes FF FE or FE FF, is malformed whatever the options,
+and is told so ahead of any other fault in it. Convert it first, as `iconv -f UTF-16 -t UTF-8` does.
+Those bytes anywhere else, or in an answer, are data. **UTF-16 without that mark isn't noticed.**
+
 ## A table that changes during the run
 A table that's a regular file, named or on standard input, is refused if its size or modification
 time changes between the start and the end of reading it. The exit code is 3, nothing is published,
@@ -152,6 +157,8 @@ Proved:
 - **Line endings (8).** Reading refuses a table that ends with a carriage return and has no line
   feed. The rule under "Line endings" refuses just the tables that it describes, unless their quotes
   are refused first.
+- **UTF-16 (16).** Reading finds no record in a table that begins with the mark, and refuses it for
+  nothing else. No other table is refused as UTF-16.
 - **Choosing (1, 9).** Just the chosen fields of a record are picked, each once and for its own
   filter, from left to right, apart from skipped blanks. A column is chosen only by its number, or
   by its heading if that isn't empty. A number is never taken for a heading.

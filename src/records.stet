@@ -47,6 +47,7 @@ pub table Damage   | message: Str {
   carriage_return
     | "the table's only record has a carriage return outside quotes "
       + "(lines have to end with LF or CR LF)"
+  utf16            | "the table is UTF-16 (convert it to UTF-8 first, as iconv can)"
 }
 
 pub data Malformed { line: Int, damage: Damage }
@@ -142,9 +143,18 @@ pub inline fn Splitter.next(edit self) -> Bool {
     @has_ended and is_first_record and row.is_unended_with_cr(@dialect)
   }
 
+  // No other table is taken for UTF-16, and that one is never refused for anything else.
+  claim if fails {
+    grammar.is_utf16(@received) == fails Malformed { damage: :utf16, .. }
+  }
+
   @leave_record()
   rest = @pending[@to..]
   if rest.is_empty() or (rest.size < @scan_at_size and not @has_ended) { return false }
+
+  if @line == 1 and rest is [0xff, 0xfe, ..] | [0xfe, 0xff, ..] {
+    fail Malformed { line: 1, damage: :utf16 }
+  }
 
   start = if @line == 1 and rest.starts_with(byte_order_mark) { byte_order_mark.size } else { 0 }
   scanned = scan(@dialect, rest, start, @has_ended, edit @spans) catch damage {

@@ -58,6 +58,12 @@ test "a first record with no ending can't have a carriage return outside quotes"
   expect outline("\r\r\n\n\r", size) == "1:\r 2: 3:\r"
 }
 
+test "UTF-16's mark is noticed wherever the chunks end, before any other damage" {
+  mark: [u8; 2] = each([0xff, 0xfe], [0xfe, 0xff])
+  input = concat([mark, each("", "\n", "\r", ",\"", ",\"a\"b\n")])
+  expect split(input, each(1, 100)) fails Malformed { line: 1, damage: :utf16 }
+}
+
 test "a long record is found, and so are those after it" {
   long = "x".repeat(3 * short_record_bytes)
   expect outline("\"{long}\",a\nb\n", 1000) == "1:\"{long}\"|a 2:b"
