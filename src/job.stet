@@ -126,6 +126,10 @@ fn Job.rebuild(
   // However long the answers are, the records that are done take no more memory than a queue may.
   claim before stitch.put_record(done, _, _, _, _) { done.size <= @memory_bytes }
 
+  // However large the buffer is, little is split or piles up between two chances to stop.
+  claim before Splitter.add(_, chunk) { (chunk else []).size <= spool.piece_size }
+  claim before stitch.put_record(done, _, _, _, _) { done.size <= spool.piece_size }
+
   // If an answer may yet be refused, the table is held back, so that half of it is never printed.
   // One that's like a byte-order mark needs no such care, since it's refused in the first record.
   var held: Spool? = if answers.are_doubtful() { Spool.new(@memory_bytes) } else { none }

@@ -35,3 +35,10 @@ test "answers that are much longer than their values don't pile up in memory" {
   expect pieces.join([]) == line.repeat(500).bytes
   for piece in pieces { expect piece.size <= 1000 + line.size }
 }
+
+test "however large the buffer is, the table is published in small pieces" {
+  line = "{"x".repeat(999)}\n"
+  pieces = pieces_for(each("a\n", line).repeat(1000), line, true, 1 << 30)
+  expect pieces.join([]) == line.repeat(1000).bytes
+  for piece in pieces { expect piece.size <= spool.piece_size + line.size }
+}

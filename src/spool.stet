@@ -2,7 +2,8 @@
 import file_changes
 import io
 
-const read_size = 256 << 10
+// Work notices a signal only between one piece and the next, so no piece grows with the buffer.
+pub const piece_size = 256 << 10
 
 // The oldest bytes are in the file, from `read_at` to `write_at`, and the rest are in `newest`. The
 // file has no name, so the system frees it however the program ends.
@@ -43,6 +44,7 @@ pub fn Spool.add(edit self, bytes: [u8]) {
       or any io.File.write_at(_, _, data) returned _ { @written == old @written + data }
   }
 
+  claim before io.File.write_at(_, _, data) { data.size <= piece_size }
   claim if old @file is not none { file_changes.create_unnamed never called }
 
   @newest.extend(bytes)
@@ -65,7 +67,7 @@ pub fn Spool.next(edit self) -> List<u8>? {
   claim if fails { @removed == old @removed }
   claim if @is_intact { old @is_intact and @removed.is_prefix_of(@added) }
   claim if succeeds and @is_intact { (result is none) == (old @removed == @added) }
-  claim if succeeds and result is some(chunk) { not chunk.is_empty() }
+  claim if succeeds and result is some(chunk) { 0 < chunk.size <= piece_size }
 
   // `is_intact` and `written` follow the file.
   claim never uses files except [io.File.read_exact, io.File.resize]
@@ -80,7 +82,7 @@ pub fn Spool.next(edit self) -> List<u8>? {
   claim every io.File.resize(_, size) returned _ { size == @written.size }
 
   if @file is some(file) and @read_at < @write_at {
-    size = min(@write_at - @read_at, read_size)
+    size = min(@write_at - @read_at, piece_size)
     chunk = file.read_exact(@read_at, size) else fail file.error(:changed)
 
     // Once nothing in the file is needed any more, its space is given back.
