@@ -184,7 +184,9 @@ Proved:
   that's read, and so is a header that already has a new name.
 - **Queues (1, 4).** A queue gives back all that it was given, in order. This and Answering assume
   that the disk gives back what was written to it. However long the answers are, no more than
-  `--buffer` bytes of rebuilt records wait to be passed on when the next is stitched.
+  `--buffer` bytes of rebuilt records wait to be passed on when the next is stitched. However
+  large `--buffer` is, that's also at most 256 KB, and so is each piece that a queue hands over or
+  writes to its file. That a signal is noticed between the pieces is only tested.
 - **Publishing (2, 7).** No byte of the table is published, and the run doesn't succeed, until every
   filter has exited with 0 and returned as many lines as it was sent. The `-o` file is replaced only
   after the whole job has succeeded. The program itself writes no files but that one and its queues.
@@ -220,5 +222,5 @@ Also only tested:
 - After a kill, a power cut or a failing disk, the output file is the old one or the whole new
   one (7).
 - SIGHUP, SIGINT, SIGQUIT, SIGTERM and SIGXCPU stop the filters and what they started, and leave no
-  file behind. A filter that's stopped gets SIGTERM and a second to clean up, however far behind it
+  file behind, even with a whole table in a large buffer. A filter that's stopped gets SIGTERM and a second to clean up, however far behind it
   is with its values, and is killed if it carries on.

@@ -145,7 +145,7 @@ fn Job.rebuild(
     splitter.add(chunk)
     while splitter.next() {
       // The prover can find this by itself, but takes a minute.
-      invariant out.size <= @memory_bytes
+      invariant out.size <= min(@memory_bytes, spool.piece_size)
       invariant layout is not none or added.is_empty()
       invariant selection.skips_blanks == @skips_blanks
 
@@ -161,7 +161,7 @@ fn Job.rebuild(
         fail answers.refusal(unwritable.filter, unwritable.bad)
       }
 
-      if out.size > @memory_bytes { pass_on(edit out, edit held, publish) }
+      if out.size > min(@memory_bytes, spool.piece_size) { pass_on(edit out, edit held, publish) }
     }
 
     pass_on(edit out, edit held, publish)

@@ -1,14 +1,18 @@
 // A first-in, first-out queue of bytes that moves to disk when it outgrows its share of memory.
 import file_changes
 import io
+import tasks
 
 // Work notices a signal only between one piece and the next, so no piece grows with the buffer.
 pub const piece_size = 256 << 10
 
-// The oldest bytes are in the file, from `read_at` to `write_at`, and the rest are in `newest`. The
-// file has no name, so the system frees it however the program ends.
+// The bytes are in `leaving` from `leave_at` on, then in the file from `read_at` to `write_at`, and
+// then in `newest`, which becomes `leaving` when its turn comes. The file has no name, so the
+// system frees it however the program ends.
 pub type Spool {
   memory_bytes: Size,
+  leaving: List<u8> = [],
+  leave_at: Size = 0,
   file: io.File? = none,
   read_at: Size = 0,
   write_at: Size = 0,
@@ -19,9 +23,11 @@ pub type Spool {
   written: ProofOnly<List<u8>> = proof_only([]),
   // Whether every read of the file gave what was written there. No proof can know that of a disk.
   pub readonly is_intact: ProofOnly<Bool> = proof_only(true),
-} where read_at <= write_at
+} where read_at <= write_at and leave_at <= leaving.size
   claim @written.size == @write_at and (@file is not none or @write_at == 0)
-  claim if @is_intact { @added == @removed + @written[@read_at..] + @newest }
+  claim if @is_intact {
+    @added == @removed + @leaving[@leave_at..] + @written[@read_at..] + @newest
+  }
 
 pub spec fn Spool.queued(self) -> [u8] { @added.slice(@removed.size, @added.size) else [] }
 
@@ -37,11 +43,16 @@ pub fn Spool.add(edit self, bytes: [u8]) {
 
   // `written` follows the file, which only grows at its end.
   claim never uses files except [file_changes.create_unnamed, io.File.write_at]
-  claim io.File.write_at.calls.size <= 1
-  claim before io.File.write_at(_, at, _) { at == (old @written).size }
+  spec end = (old @written).size
+  claim before io.File.write_at(_, at, _) { at >= end }
   claim if succeeds {
-    (io.File.write_at never called and @written == old @written)
-      or any io.File.write_at(_, _, data) returned _ { @written == old @written + data }
+    (old @written).is_prefix_of(@written)
+      and (every io.File.write_at(_, at, data) returned _ {
+        @written.slice(at, at + data.size) == data
+      })
+      and every i in end..@written.size {
+        any io.File.write_at(_, at, data) returned _ { at <= i < at + data.size }
+      }
   }
 
   claim before io.File.write_at(_, _, data) { data.size <= piece_size }
@@ -53,7 +64,23 @@ pub fn Spool.add(edit self, bytes: [u8]) {
 
   if @file is none { @file = file_changes.create_unnamed(io.temp_folder()) }
   file = @file else panic("the file was just made")
-  file.write_at(@write_at, @newest)
+  var done: Size = 0
+  while done < @newest.size {
+    invariant done <= @newest.size
+    invariant every io.File.write_at(_, at, data) returned _ {
+      @newest.slice(at - end, at - end + data.size) == data
+    }
+
+    invariant every i in end..end + done {
+      any io.File.write_at(_, at, data) returned _ { at <= i < at + data.size }
+    }
+
+    if not tasks.yield_now() { fail file.error(:canceled) }
+    piece = @newest[done..].first_items(piece_size)
+    file.write_at(@write_at + done, piece)
+    done += piece.size
+  }
+
   @written = proof_only(@written + @newest)
   @write_at += @newest.size
   @newest.clear()
@@ -81,6 +108,8 @@ pub fn Spool.next(edit self) -> List<u8>? {
   claim if succeeds { @written == old @written or @written.is_empty() }
   claim every io.File.resize(_, size) returned _ { size == @written.size }
 
+  if @leave_at < @leaving.size { return @next_leaving() }
+
   if @file is some(file) and @read_at < @write_at {
     size = min(@write_at - @read_at, piece_size)
     chunk = file.read_exact(@read_at, size) else fail file.error(:changed)
@@ -101,6 +130,20 @@ pub fn Spool.next(edit self) -> List<u8>? {
     return chunk
   }
 
-  @removed = proof_only(@removed + @newest)
-  if @newest.is_empty() { none } else { replace(edit @newest, []) }
+  if @newest.is_empty() { return none }
+  @leaving = replace(edit @newest, [])
+  @leave_at = 0
+  @next_leaving()
+}
+
+fn Spool.next_leaving(edit self) -> List<u8> {
+  piece = copy @leaving[@leave_at..].first_items(piece_size)
+  @removed = proof_only(@removed + piece)
+  @leave_at += piece.size
+  if @leave_at == @leaving.size {
+    @leave_at = 0
+    @leaving = []
+  }
+
+  piece
 }
