@@ -32,6 +32,10 @@ pub fn Source.next(edit self) -> Arrival {
 
   claim @at_start == old @at_start
 
+  // What's passed on is what was read.
+  claim if succeeds and result is :chunk(bytes) { last io.Reader.next returned some(bytes) }
+  claim if succeeds and result is :end { last io.Reader.next returned none }
+
   chunk = @reader.next() catch failure {
     if failure.reason is :canceled { return :not_yet }
     @refuse_if_changed()  // A file that's cut short fails the read, as "busy".
