@@ -1,11 +1,6 @@
 # Notes
 
 ## Open questions
-- With `--skip-blank` and new columns, is it right that a record for which nothing is sent gains
-  empty fields? The ticket "Leave blanks alone" says that such a record is "simply copied to the
-  output as it came", but it would then be narrower than the others, against rule 10. So rule 10 is
-  kept: the record's own bytes are copied, and it's filled up and widened like any other. In a run
-  that adds no columns, it's copied exactly.
 - Should an answer be allowed to begin the output with UTF-16's mark? The ticket says that those
   bytes are data in an answer, so rule 16 is taken to be about the table that's read, as rule 8 is.
   Such an answer is written like any other, and the output would be refused if it were read again.
@@ -34,8 +29,8 @@
 
 ## Other rules
 Tables
-- A table is CSV with RFC 4180's quotes, or has any other one-byte delimiter, with or without
-  quotes.
+- A table is CSV with RFC 4180's quotes, or has another delimiter, with or without quotes. The
+  delimiter has to be one ASCII character, other than a quote or a line break.
 - A table with no records isn't an error, and is published as it came.
 - A table that breaks README.md's rule on line endings is told so before it's told that it lacks a
   chosen column. If its quotes are wrong too, it's told that instead.
@@ -57,8 +52,8 @@ Answers
 - An answer may end with LF or CR LF, and the last needs neither.
 - An answer that equals its value keeps the field's spelling. Any other is quoted if the field was,
   or if it has to be.
-- An answer that would begin the table with UTF-8's byte-order mark is quoted. With `--no-quotes` it's
-  refused.
+- An answer that would begin the table with UTF-8's byte-order mark is quoted. With `--no-quotes`
+  it's refused.
 - An empty answer for a record's only field is written as `""`. With `--no-quotes` it leaves only
   the line's ending. That line is no record if the table is read again, and a last line that had no
   ending is gone altogether.
@@ -81,7 +76,8 @@ New columns
 Blanks
 - A value is blank if, without its quotes, it's empty or has only spaces and tabs. With
   `--no-quotes`, `""` isn't blank.
-- If a record's line for `-a` or `-A` is skipped, that filter's new fields are empty.
+- If a record's line for `-a` or `-A` is skipped, that filter's new fields are empty. So a record
+  for which nothing is sent is still filled up and widened like any other.
 - A record is checked even if nothing is sent for it. It's still an error if it lacks a chosen
   column, or is longer than the first when columns are added.
 - A heading is never skipped: the header gains its names even if the headings that are read are
@@ -112,6 +108,8 @@ Publishing
   or an I/O error after that can still cut it short. If its reader closes it, the program says so
   and ends by SIGPIPE. If its reader has stalled, a signal takes three seconds to end the program.
 - SIGHUP, SIGINT, SIGQUIT, SIGTERM and SIGXCPU stop the filters and remove the unfinished output.
-  Any other signal that kills the program, such as SIGKILL, SIGUSR1 or SIGALRM, can leave a hidden,
+  A second Ctrl-C skips that cleaning up: the filters are killed, and the unfinished file can stay.
+- Any other signal that kills the program, such as SIGKILL, SIGUSR1 or SIGALRM, can leave a hidden,
   unfinished file beside the `-o` file. So can a power cut, or running out of memory. The next run
-  that publishes to that file removes it.
+  that publishes to that file removes it, unless the killed run overlapped another. Then it can stay
+  for good.

@@ -23,7 +23,7 @@ Linux.
 | `--skip-blank` | Sends no filter a value that's empty or has only spaces and tabs, and leaves its field as it is. |
 | `-o FILE` | Publishes to this file, which is replaced atomically and may be the input. Without it, standard output. |
 | `-H`, `--header` | Keeps the first record from the filters, and lets its headings name the columns. |
-| `-d CHAR` | The delimiter, or `tab`. It's a comma by default. |
+| `-d CHAR` | The delimiter, which is one ASCII character, or `tab`. It's a comma by default. |
 | `--no-quotes` | Treats `"` as an ordinary character. Otherwise fields may be quoted as in CSV. |
 | `--buffer SIZE` | How much of each queue stays in memory before it moves to disk. It's `4M` by default. |
 
@@ -218,9 +218,12 @@ Also only tested:
 - The output, or the refusal, matches a simple model on generated tables. They vary the header, the
   delimiter, the quotes, the byte-order mark, the records' widths, the line endings, the filters
   that add columns and whether blanks are skipped.
+- A table that's changed just before any one of a run's file operations is read whole or refused
+  (14). Publishing onto it loses that change only at the rename itself (15).
 - Nothing is printed when stitching refuses an answer, even the last one.
 - After a kill, a power cut or a failing disk, the output file is the old one or the whole new
   one (7).
 - SIGHUP, SIGINT, SIGQUIT, SIGTERM and SIGXCPU stop the filters and what they started, and leave no
-  file behind, even with a whole table in a large buffer. A filter that's stopped gets SIGTERM and a second to clean up, however far behind it
-  is with its values, and is killed if it carries on.
+  file behind, even with a whole table in a large buffer. A filter that's stopped gets SIGTERM and a
+  second to clean up, however far behind it is with its values, and is killed if it carries on. A
+  second Ctrl-C skips the cleaning up.

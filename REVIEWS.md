@@ -1,4 +1,7 @@
 # Reviews
+Each review describes the commit that it names. The ticket "Notice a table that changes under the
+run, and four other faults" has since settled all that the first two raised: README.md and NOTES.md
+say what holds now.
 
 ## 2027-01-07, of df891c0
 
