@@ -20,8 +20,8 @@ pub fn Source.open(path: Path?) -> Source {
   Source { reader, file, at_start: if found?.kind == :file { found } else { none } }
 }
 
-// A read that's canceled loses nothing. The file is looked at after every other, so that a record
-// which a change has torn is never taken for a fault of the table or a filter.
+// A read that's canceled loses nothing. The file is looked at after each read, and not just the
+// last, so that a record which a change has torn is never taken for a fault of the table.
 pub fn Source.next(edit self) -> Arrival {
   // Neither bytes nor the table's end are passed on, unless the file was still the same after that.
   claim if succeeds and result is not :not_yet and @at_start is some(was) {
