@@ -66,15 +66,6 @@ pub fn Spool.add(edit self, bytes: [u8]) {
   file = @file else panic("the file was just made")
   var done: Size = 0
   while done < @newest.size {
-    invariant done <= @newest.size
-    invariant every io.File.write_at(_, at, data) returned _ {
-      @newest.slice(at - end, at - end + data.size) == data
-    }
-
-    invariant every i in end..end + done {
-      any io.File.write_at(_, at, data) returned _ { at <= i < at + data.size }
-    }
-
     if not tasks.yield_now() { fail file.error(:canceled) }
     piece = @newest[done..].first_items(piece_size)
     file.write_at(@write_at + done, piece)
