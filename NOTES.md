@@ -1,109 +1,83 @@
 # Notes
 
-## Open questions
-- Should an answer be allowed to begin the output with UTF-16's mark? The ticket says that those
-  bytes are data in an answer, so rule 16 is taken to be about the table that's read, as rule 8 is.
-  Such an answer is written like any other, and the output would be refused if it were read again.
-
 ## Rules that must always hold
-1. Fields that I didn't select come out byte for byte as they went in.
+1. Fields that I didn't select come out byte for byte as they went in. So do blank fields, with
+   `--skip-blank`.
 2. If a filter returns too many or too few lines, or fails, no table is published.
 3. A filter that reads everything before answering never causes a deadlock.
-4. Each answer lands in the field that its value came from, and never spills into another.
+4. Whatever is sent gets its own answer, however many blanks were skipped before it. That answer
+   lands in the field that its value came from, or in the new fields of the record whose input
+   values were sent, and never spills into another.
 5. Whatever bytes a value has, the filter gets it as one line, or as one part of a line if it adds
    columns, and can give it back unharmed.
 6. A filter that I declared to depend on the value alone gets each distinct line once. Any other
    filter gets every line. The one exception is that `--skip-blank` holds back a blank value, and a
    line for new columns whose values are all blank.
 7. My output file is the old one or the whole new table, never a part.
-8. A table whose lines all end with CR alone, with no line feed in it, is never published.
+8. If the table that's read has lines that all end with CR alone, and no line feed in it, nothing is
+   published.
 9. A column is changed only if I gave its number, or a name that isn't empty and is its heading.
 10. When I add columns, every record comes out with the same number of fields, and each new field
     stands in its own column.
-11. A record's new fields answer that record's own input values.
-12. With `--skip-blank`, a blank field comes out byte for byte as it went in.
-13. Every value that's sent gets its own answer, however many blanks were skipped before it.
-14. A table whose size or modification time changed while it was read is never published.
-15. Publishing onto my table never wipes out a record that was added while the filters worked.
-16. A table that begins with UTF-16's mark is never published.
+11. A table whose size or modification time changed while it was read is never published.
+12. Publishing onto my table never wipes out a record that was added while the filters worked.
+13. If the table that's read begins with UTF-16's mark, nothing is published.
 
 ## Other rules
+These are the ones that neither SPEC.md nor README.md gives.
+
 Tables
-- A table is CSV with RFC 4180's quotes, or has another delimiter, with or without quotes. The
-  delimiter has to be one ASCII character, other than a quote or a line break.
-- A table with no records isn't an error, and is published as it came.
+- Quotes are RFC 4180's, but a quote is special only at the start of a field. One that's never
+  closed, or text after a closing quote, is an error in any column.
+- The delimiter can't be a quote or a line break.
+- An empty line isn't a record, and passes through. So does UTF-8's byte-order mark at the start. A
+  table with no records is published as it came.
+- Unless columns are added, records may have different numbers of fields.
 - A table that breaks README.md's rule on line endings is told so before it's told that it lacks a
   chosen column. If its quotes are wrong too, it's told that instead.
-- An empty line isn't a record, and passes through. So does UTF-8's byte-order mark at the start.
-- A quote is special only at the start of a field. One that's never closed, or text after a closing
-  quote, is an error in any column.
-- Unless columns are added, records may have different numbers of fields. One that lacks a chosen
-  column is always an error, even if the column is only read.
 - Neither a record nor an answer has a largest size. So a quote that's never closed, or a table
   whose lines end with CR alone, is taken into memory to its end before it's reported, and a filter
   that never ends its line can use all of the memory.
-- A number always means a column's position. Choose a column by number if its heading is a number,
-  has a comma or is repeated. No column may be overwritten twice.
 - A change to the table is noticed at the next read, and comes before any fault in what's read
   then. A fault that was found earlier has already ended the run.
 
+Columns and names
+- A number always means a column's position. Choose a column by number if its heading is a number,
+  has a comma or is repeated. No column may be overwritten twice.
+- An empty name in COLUMNS or NAMES, or a new name that's given twice, is refused before any file is
+  opened or any filter is started. So is a new name that `--no-quotes` can't write, but only with
+  `-H`, and then even if the table turns out to have no header.
+- A new name is compared with what the headings say, without their quotes, byte for byte. It may be
+  a number.
+
 Answers
-- A filter that overwrites several columns gets each record's values from left to right.
 - An answer may end with LF or CR LF, and the last needs neither.
 - An answer that equals its value keeps the field's spelling. Any other is quoted if the field was,
   or if it has to be.
 - An answer that would begin the table with UTF-8's byte-order mark is quoted. With `--no-quotes`
   it's refused.
-- An empty answer for a record's only field is written as `""`. With `--no-quotes` it leaves only
-  the line's ending. That line is no record if the table is read again, and a last line that had no
-  ending is gone altogether.
+- An empty answer for a record's only field is written as `""`, before any new fields. With
+  `--no-quotes` it's written as nothing. Unless columns are added, that line is then no record if
+  the table is read again, and a last line that had no ending is gone altogether.
 - With `--no-quotes`, an answer that differs from its value is refused if it has the delimiter or a
   line feed, or ends with a carriage return. One inside it is written, even in a first record with
   no line ending, where it makes a table that would be refused if it were read again.
-
-New columns
-- A name in NAMES that's empty or given twice is refused before any file is opened or any filter is
-  started. So is one that `--no-quotes` can't write, but only with `-H`, and then even if the table
-  turns out to have no header.
-- A new name is compared with what the headings say, without their quotes, byte for byte. It may be
-  a number.
 - A line that has both the wrong number of parts and a stray backslash is refused for its parts.
-- With `--no-quotes`, a part that ends with a carriage return is refused even if it equals a value
-  that was sent. One inside a part or a name is written, as in any other answer.
-- A record whose only field gets an empty answer keeps its `""` before its new fields. With
-  `--no-quotes` it begins with the delimiter, and so is still a record.
-
-Blanks
-- A value is blank if, without its quotes, it's empty or has only spaces and tabs. With
-  `--no-quotes`, `""` isn't blank.
-- If a record's line for `-a` or `-A` is skipped, that filter's new fields are empty. So a record
-  for which nothing is sent is still filled up and widened like any other.
-- A record is checked even if nothing is sent for it. It's still an error if it lacks a chosen
-  column, or is longer than the first when columns are added.
-- A heading is never skipped: the header gains its names even if the headings that are read are
-  blank.
 
 Filters
-- A message that counts a filter's values counts the lines that it was sent.
-- Every filter is started and judged, even if it's sent nothing. There's no time limit. Its standard
-  error is the program's, but it can't read from the terminal.
-- A filter gets only its three streams, so `3>log` on the program's command line doesn't reach it.
-- An empty name in COLUMNS is refused before any file is opened or any filter is started.
-- A filter may answer without reading. Only its count and its exit code are judged. One that gives
-  the right number of lines, but exits with an error, has failed.
+- A filter that overwrites several columns gets each record's values from left to right.
+- A filter has no time limit. Its standard error is the program's, but it can't read from the
+  terminal. It gets only its three streams, so `3>log` on the program's command line doesn't reach
+  it.
+- A filter may answer without reading. Only its count and its exit code are judged.
 - The first fault ends the run. The other filters get SIGTERM, and SIGKILL a second later.
 - A process that outlives its filter by a second is killed, and the run fails.
 
-Files
-- A symbolic link that leads out of /tmp or `$TMPDIR` isn't followed on the way to the table, the
-  `-o` file or `$TMPDIR` itself, since anyone could have planted it. That goes for the user's own
-  links too.
-
 Publishing
-- The `-o` file is the table's own if its name leads to the table at the start of the run, or at the
-  last look. That name is the one that has to lead there still: if it's a hard link, the table's
-  other names don't matter. A table that was removed isn't brought back.
-- What's printed replaces nothing, so it gets no last look, even with `>> table`.
+- The `-o` file is the table's own if its name leads to the table at the start of the run, or just
+  before it's replaced. That name is the one that has to lead there still: if it's a hard link, the
+  table's other names don't matter. A table that was removed isn't brought back.
+- What's printed replaces nothing, so the table isn't looked at again for it, even with `>> table`.
 - Standard output gets nothing until all the answers are counted and none can be refused. A signal
   or an I/O error after that can still cut it short. If its reader closes it, the program says so
   and ends by SIGPIPE. If its reader has stalled, a signal takes three seconds to end the program.

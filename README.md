@@ -151,25 +151,25 @@ Proved:
 - **Reading (1).** The records add up to the bytes that were read, with none lost or repeated. They
   and their fields are those that the plain reader in src/grammar.stet finds, in whatever pieces the
   input arrives.
-- **Changes while reading (14).** No bytes of a regular file are used, and nor is its end, unless a
+- **Changes while reading (11).** No bytes of a regular file are used, and nor is its end, unless a
   look after that read found the size and the time that it had at the start. That the look is at the
   right file is only tested.
 - **Line endings (8).** Reading refuses a table that ends with a carriage return and has no line
   feed. The rule under "Line endings" refuses just the tables that it describes, unless their quotes
   are refused first.
-- **UTF-16 (16).** Reading finds no record in a table that begins with the mark, and refuses it for
+- **UTF-16 (13).** Reading finds no record in a table that begins with the mark, and refuses it for
   nothing else. No other table is refused as UTF-16.
 - **Choosing (1, 9).** Just the chosen fields of a record are picked, each once and for its own
   filter, from left to right, apart from skipped blanks. A column is chosen only by its number, or
   by its heading if that isn't empty. A number is never taken for a heading.
-- **Skipping blanks (6, 12).** With `--skip-blank`, a blank value is never sent to `-f` or `-p`, and
+- **Skipping blanks (1, 6).** With `--skip-blank`, a blank value is never sent to `-f` or `-p`, and
   stitching keeps its field's bytes. A line for `-a` or `-A` whose values are all blank isn't sent
   and uses up no answer, and its new fields are empty. Nothing else is skipped as blank. A record
   that lacks a chosen column is still refused.
 - **Asking (5, 6).** Each value that's handed to a filter is queued as one line, in order, and that
   line reads back as the value. For `-a` and `-A`, the line has the record's input values, in the
   order of COLUMNS. A pure filter's repeats are left out, and nothing else is.
-- **Answering (4, 11).** A pure filter's answer to the nth line that it was sent is the nth line of
+- **Answering (4).** A pure filter's answer to the nth line that it was sent is the nth line of
   its output. Any other filter's lines are used in order. An answer's parts are what's between its
   tabs, unescaped, or all empty for an empty line.
 - **Stitching (1, 4, 5).** A rebuilt record reads back as one record, with each answer in its own
@@ -178,7 +178,7 @@ Proved:
   - An empty answer for a record's only field leaves just the line's ending, unless columns are
     added.
   - A carriage return inside an answer can make a table that the rule under "Line endings" refuses.
-- **Adding columns (10, 11).** Every record, header or not, reads back with as many fields as the
+- **Adding columns (4, 10).** Every record, header or not, reads back with as many fields as the
   first, and then one for each new name, quoted only if it has to be. Each filter's parts stand in
   that filter's own columns. A record is refused if it's longer than the first or lacks a column
   that's read, and so is a header that already has a new name.
@@ -190,7 +190,7 @@ Proved:
 - **Publishing (2, 7).** No byte of the table is published, and the run doesn't succeed, until every
   filter has exited with 0 and returned as many lines as it was sent. The `-o` file is replaced only
   after the whole job has succeeded. The program itself writes no files but that one and its queues.
-- **The last look (15).** The look lets the `-o` file be replaced only if its name led to the table
+- **The last look (12).** The look lets the `-o` file be replaced only if its name led to the table
   neither then nor at the start, or leads to it with the size and the time that it had. That the
   table is recognized at the start, and that every save passes through the look, is only tested.
 
@@ -202,7 +202,7 @@ Only tested, around those steps:
 - **Joining them up.** The first pass over the table hands every picked value to its filter. The
   second looks up the same values in the same order, gives stitching that record's answers, names or
   empty filling, and publishes each record once. A table that can't be read to its end fails the
-  run. So rule 13, that every value gets its own answer, is only tested for a whole run.
+  run. So rule 4, that every value gets its own answer, is only tested for a whole run.
 - **The command line.** The options turn into the right columns, filters, names and settings. A name
   that's empty, given twice or can't be written is refused.
 - **Refusals.** A good table, header, choice of columns or answer is never refused, and a badly
@@ -219,7 +219,7 @@ Also only tested:
   delimiter, the quotes, the byte-order mark, the records' widths, the line endings, the filters
   that add columns and whether blanks are skipped.
 - A table that's changed just before any one of a run's file operations is read whole or refused
-  (14). Publishing onto it loses that change only at the rename itself (15).
+  (11). Publishing onto it loses that change only at the rename itself (12).
 - Nothing is printed when stitching refuses an answer, even the last one.
 - After a kill, a power cut or a failing disk, the output file is the old one or the whole new
   one (7).
