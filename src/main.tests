@@ -29,6 +29,10 @@ fn shell() -> u8 {
       "9 Feb 2026" => copy "2026-02-09\n".bytes
       else => copy "today\n".bytes
     })
+    "length" => lines.map(line => concat(["{line.size - 1}\n"]))
+    "exclaim" => lines.map(line => line.replace("\n", "\t!\n"))
+    "prefix-n" => lines.map(line => concat(["n", line]))
+    "utf16" => lines.map(_ => concat([[0xff, 0xfe], "a\n"]))
     "backward" => lines.reversed()
     "unknown" => lines.map(line => if line.starts_with("none") { copy "\n".bytes } else { line })
     "join-oak" => lines.map(line => line.replace("Oak Rd\t", "Oak Rd "))
@@ -73,6 +77,13 @@ test "each column goes through its own filter" with scenarios {
   })
 }
 
+test "a filter sees a value's escapes, and its answer's are undone" with scenarios {
+  with_tool(() => {
+    expect run_command("-f 1 length -p 2 upper", "\"a\nb\",c\\n\td\nx\\y,\"p\r\nq\"\n")
+      == printed("\"4\",C\\N\tD\n4,\"P\r\nQ\"\n")
+  })
+}
+
 test "a table can be replaced in place" with scenarios {
   with_tool(() => {
     expect run_command("people -H -f name upper -o people") == printed("")
@@ -110,6 +121,24 @@ test "a wrong command line, table or file has its own message" with scenarios {
     expect run_command("-f 1 cat", "a\n\"b\n") == refused(2, "line 2: a quote is never closed")
     expect run_command("nobody -f 1 cat") == refused(3, "nobody: no such file or folder")
   })
+}
+
+test "an option's wrong value is told what it has to be" with scenarios {
+  no_column = "has an empty name in COLUMNS (to choose a column with no heading, give its number)"
+  with_tool(
+    () => for (option, message) in [
+      ("-f 1, cat", "--filter: {no_column}"),
+      ("-A , , cat", "--add-pure: {no_column}"),
+      ("-a 1 x, cat", "--add: has an empty name in NAMES"),
+      (
+        "-d ab",
+        `--delimiter: has to be "tab", or one ASCII character other than a quote or a line break`,
+      ),
+      ("--buffer lots", "--buffer: has to be a size, such as 4096 or 64M"),
+    ] {
+      expect run_command("people -f 2 cat {option}") == refused(2, "{message} (see --help)")
+    }
+  )
 }
 
 fn refused_for_carriage_return(line: Int) -> CommandResult {
@@ -180,6 +209,15 @@ test "the bytes of UTF-16's mark are data anywhere else, and in an answer" with 
   })
 }
 
+test "an answer may begin the output with UTF-16's mark, though that can't be read again"
+    with scenarios {
+  with_tool(() => {
+    expect run_command("-f 1 utf16 -o out", "x,b\n") == printed("")
+    expect read_file_bytes("out") == [0xff, 0xfe, 'a', ',', 'b', '\n']
+    expect run_command("out -f 2 cat") == refused_as_utf16
+  })
+}
+
 const indexed = ",city\n0,Leeds\n1,York\n"
 
 fn expect_empty_name(arguments: Str, table: Str) {
@@ -246,6 +284,14 @@ test "without quotes, a value that ends with a carriage return can be given back
       }
     }
   )
+}
+
+test "without quotes, a pure filter can give such a value back beside another's answers"
+    with scenarios {
+  with_tool(() => {
+    expect run_command("--no-quotes --buffer 1 -p 2 cat -f 1 upper", "a,b\r,c\nd,b\r,e\n")
+      == printed("A,b\r,c\nD,b\r,e\n")
+  })
 }
 
 test "without quotes, a new answer can't end with a carriage return, however late it comes"
@@ -355,11 +401,21 @@ test "a header gains the names even if no record follows, but an empty table doe
   })
 }
 
+test "one header serves the columns that are overwritten and those that are read" with scenarios {
+  with_tool(() => {
+    expect run_command(
+      "-H -d ';' -f 1 prefix-n -A 'full name' 'a;b' upper",
+      "\u{feff}\nid;\"full name\";1\r\n7;ann\r\n8;bo;z",
+    ) == printed("\u{feff}\nid;\"full name\";1;\"a;b\"\r\nn7;ann;;ANN\r\nn8;bo;z;BO")
+  })
+}
+
 test "a tab is data in an answer that overwrites, and separates parts in one that adds"
     with scenarios {
   wrong_parts = "has the wrong number of parts (it needs one for each name, with tabs between them)"
   with_tool(() => {
     expect run_command("-f 1 two_parts -a 1 x,y two_parts", "c\n") == printed("a\tb,a,b\n")
+    expect run_command("-f 1 exclaim -a 1 x,y exclaim", "a\n") == printed("a\t!,a,!\n")
     expect run_command("-a 1 x two_parts", "c\n")
       == refused(1, "filter 'two_parts' gave an answer, on its line 1, that {wrong_parts}")
     expect run_command(
@@ -394,6 +450,31 @@ test "a table that doesn't fit its new columns is refused" with scenarios {
       expect read_file("out") == "old"
     }
   )
+}
+
+test "a short record is told the last column that's overwritten, or else the first that's read"
+    with scenarios {
+  with_tool(() => {
+    expect run_command("-a 4 x cat -f 2,3 cat", "a,b,c,d\ne\n")
+      == refused(2, "line 2: the record has 1 field, but column 3 is chosen")
+    expect run_command("-a 2,4 x,y cat", "a,b,c,d\ne\n")
+      == refused(2, "line 2: the record has 1 field, but column 2 is chosen")
+  })
+}
+
+test "of two faults in the columns or the files, the same one always comes first" with scenarios {
+  not_a_number = refused(2, "column 'x' isn't a number from 1 up (to use names, pass --header)")
+  with_tool(() => {
+    expect run_command("nobody -a x y cat") == not_a_number
+    expect run_command("nobody -f x cat") == refused(3, "nobody: no such file or folder")
+    expect run_command("-f x cat", "") == not_a_number
+    expect run_command("people -H -a x name cat -f y cat")
+      == refused(2, "column 'y' isn't in the header")
+    expect run_command("people -H -a x name cat")
+      == refused(2, "the new name 'name' is already in the header")
+    expect run_command("nobody -f 1 cat -o nowhere/out")
+      == refused(3, "nowhere/out: no such file or folder")
+  })
 }
 
 test "a record may be longer than the first if no columns are added" with scenarios {
