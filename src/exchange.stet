@@ -3,36 +3,20 @@
 //
 // Each line that's sent is one question. For a filter that overwrites fields, a question and its
 // answer are values. For one that adds columns, they're whole lines, whose parts are still escaped.
-import streams
-import system
 import ./escaping
-import ./fields { Dialect }
 import ./spool { Spool }
 import ./tally { Tally }
 import ./transcript { Transcript }
 
-pub table Flaw | message: Str {
-  bad_escape   | `has a backslash that isn't part of \\, \n, \r, \t or \0`
-  needs_quotes | "has the delimiter or a line break, which needs quotes"
-  like_a_mark  | "would begin the table with a byte-order mark, which needs quotes"
-  wrong_parts  | "has the wrong number of parts (it needs one for each name, with tabs between them)"
-}
-
 // `line` is a line of the filter's output, counting from 1.
 pub data Answer { line: Int, value: List<u8> }
-pub data BadAnswer { line: Int, flaw: Flaw }
 
 pub type Exchange {
-  dialect: Dialect,
   pub readonly is_pure: Bool,
   // How many parts each answer has, if the filter adds columns.
   pub readonly parts: Size?,
   pub readonly tally: Tally,
-  // Whether some answer can be used only if it turns out to equal its value.
-  pub readonly has_doubtful_answer: Bool = false,
   values: Spool,
-  // The output is read twice: to check it as it arrives, and later to stitch it in.
-  arriving: streams.LineReader,
   answers: Transcript,
   // For a pure filter only: each question in the order it was sent, and the answers read so far.
   distinct_questions: Set<List<u8>> = Set(),
@@ -62,22 +46,15 @@ spec fn answer_on_line(output: [u8], number: Int, parts: Size?) -> [u8] {
 }
 
 // A pure filter is one whose answer depends on the value alone.
-pub fn Exchange.new(
-  dialect: Dialect,
-  is_pure: Bool,
-  memory_bytes: Size,
-  parts: Size? = none,
-) -> Exchange {
+pub fn Exchange.new(is_pure: Bool, memory_bytes: Size, parts: Size? = none) -> Exchange {
   claim result.is_pure == is_pure and result.parts == parts
   claim result.sent.is_empty() and result.output().is_empty()
 
   Exchange {
-    dialect,
     is_pure,
     parts,
     tally: Tally.new(),
     values: Spool.new(memory_bytes),
-    arriving: streams.LineReader.new(system.no_limit),
     answers: Transcript.new(memory_bytes),
   }
 }
@@ -154,44 +131,11 @@ pub fn Exchange.next_input(edit self) -> List<u8>? {
 }
 
 // Keeps the next chunk of the filter's output.
-pub fn Exchange.receive(edit self, take chunk: List<u8>) {
+pub fn Exchange.receive(edit self, chunk: [u8]) {
   claim @output() == (old self).output() + chunk and @sent == old @sent
 
   @tally.count_output(chunk)
   @answers.add(chunk)
-  @check_lines(chunk, false)
-}
-
-// Call this when the filter has exited, since its last line may have no ending.
-pub fn Exchange.end_output(edit self) { @check_lines([], true) }
-
-// Answers are checked on arrival, as far as they can be without their values.
-fn Exchange.check_lines(edit self, take chunk: List<u8>, has_ended: Bool) {
-  while @arriving.next_from_buffer(edit chunk, has_ended) catch _ { panic("lines have no limit") } {
-    if @parts is some(count) {
-      flaw = flaw_in_parts(@dialect, @arriving.line_with_ending(), count) else continue
-      fail BadAnswer { line: @arriving.number, flaw }
-    }
-
-    // Most lines can't be wrong, and needn't be decoded twice.
-    if @dialect.has_quotes and not @arriving.line().has('\\') { continue }
-
-    line = @arriving.number
-    answer = escaping.read_line(@arriving.line_with_ending())
-      else fail BadAnswer { line, flaw: :bad_escape }
-    if @dialect.can_hold(answer) { continue }
-    if @dialect.has_separator(answer) { fail BadAnswer { line, flaw: :needs_quotes } }
-    @has_doubtful_answer = true
-  }
-}
-
-// A new field has no value of its own whose spelling it could keep, so no part is left in doubt.
-fn flaw_in_parts(dialect: Dialect, line: [u8], count: Size) -> Flaw? {
-  if not escaping.has_parts(line, count) { return :wrong_parts }
-  if dialect.has_quotes and not line.has('\\') { return none }
-
-  parts = escaping.read_parts(line, count) else return :bad_escape
-  if parts.all(part => dialect.can_hold(part)) { none } else { :needs_quotes }
 }
 
 // Once all the answers have arrived, call this for each value in the order of the calls of `ask`.

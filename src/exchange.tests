@@ -13,7 +13,6 @@ fn Exchange.all_input(edit self) -> List<u8> {
 
 fn Exchange.receive_all(edit self, output: [u8], chunk_size: Int = 1) {
   for chunk in output.chunks(chunk_size) { @receive(chunk) }
-  @end_output()
 }
 
 test "a filter that echoes its input gives each value back" (
@@ -21,7 +20,7 @@ test "a filter that echoes its input gives each value back" (
   is_pure: Bool,
   size: u8,
 ) {
-  var exchange = Exchange.new(Dialect {}, is_pure, size)
+  var exchange = Exchange.new(is_pure, size)
   for value in values { exchange.ask(value) }
   exchange.receive_all(exchange.all_input(), Int(size) + 1)
   expect exchange.tally.verdict(true, true) == :complete
@@ -30,7 +29,7 @@ test "a filter that echoes its input gives each value back" (
 
 test "a pure filter gets each value once, and its answer is used for every repeat" {
   values = ["a", "b", "a", "", "b", ""]
-  var exchange = Exchange.new(Dialect {}, true, 100)
+  var exchange = Exchange.new(true, 100)
   for value in values { exchange.ask(value) }
   expect exchange.all_input() == "a\nb\n\n".bytes
   exchange.receive_all("1\n2\n3\n")
@@ -38,21 +37,10 @@ test "a pure filter gets each value once, and its answer is used for every repea
 }
 
 test "a byte-order mark in an answer is data, and the last answer needs no line ending" {
-  var exchange = Exchange.new(Dialect {}, false, 100)
+  var exchange = Exchange.new(false, 100)
   exchange.receive_all("\u{feff}\n\u{feff}", each(1, 100))
   expect next_answer(edit exchange.answers, none) == "\u{feff}".bytes
   expect next_answer(edit exchange.answers, none) == "\u{feff}".bytes
-}
-
-test "an answer that can't be used is refused when it arrives" {
-  var quoted = Exchange.new(Dialect {}, false, 100)
-  expect quoted.receive_all("a,b\nc\\") fails BadAnswer { line: 2, flaw: :bad_escape }
-
-  var plain = Exchange.new(Dialect { has_quotes: false }, false, 100)
-  expect plain.receive(each("a,b\n", "a\\nb\n").bytes) fails BadAnswer {
-    line: 1,
-    flaw: :needs_quotes,
-  }
 }
 
 fn bytes_of(texts: [Str]) -> List<List<u8>> { texts.map(text => copy text.bytes) }
@@ -62,7 +50,7 @@ test "a filter that adds columns and echoes its input gives each record's values
   is_pure: Bool,
   size: u8,
 ) {
-  var exchange = Exchange.new(Dialect {}, is_pure, size, parts: 2)
+  var exchange = Exchange.new(is_pure, size, parts: 2)
   for values in records { exchange.ask_together(values) }
   exchange.receive_all(exchange.all_input(), Int(size) + 1)
   expect exchange.tally.verdict(true, true) == :complete
@@ -72,34 +60,10 @@ test "a filter that adds columns and echoes its input gives each record's values
 test "a pure filter that adds columns gets each line once, and tells where a tab is" {
   records =
     [["a\tb", "c"], ["a", "b\tc"], ["a\tb", "c"], ["ab", "c"], ["a", "bc"]].map(r => bytes_of(r))
-  var exchange = Exchange.new(Dialect {}, true, 100, parts: 1)
+  var exchange = Exchange.new(true, 100, parts: 1)
   for values in records { exchange.ask_together(values) }
   expect exchange.all_input() == "a\\tb\tc\na\tb\\tc\nab\tc\na\tbc\n".bytes
   exchange.receive_all("1\n2\r\n\n4")
   expect records.flat_map(values => exchange.parts_for(values))
     == bytes_of(["1", "2", "1", "", "4"])
-}
-
-test "parts that can't be used are refused when they arrive" {
-  (has_quotes, line, flaw) = each(
-    (true, "a", Flaw.wrong_parts),
-    (true, "a\tb\tc\n", Flaw.wrong_parts),
-    (true, "a\\tb\n", Flaw.wrong_parts),
-    (true, "a\\\n", Flaw.wrong_parts),
-    (true, "\u{feff}\n", Flaw.wrong_parts),
-    (true, "a\\\tb\n", Flaw.bad_escape),
-    (false, "a,b\tc\n", Flaw.needs_quotes),
-    (false, "a\tb\\nc\n", Flaw.needs_quotes),
-    (false, "a\r\tb\n", Flaw.needs_quotes),
-    (false, "a\tb\r", Flaw.needs_quotes),
-  )
-  for (before, number) in [("", 1), ("a\\rb\tc\r\n\n", 3)] {
-    var exchange = Exchange.new(Dialect { has_quotes }, false, 100, parts: 2)
-    exchange.receive_all("{before}{line}") catch BadAnswer(bad) {
-      expect bad == BadAnswer { line: number, flaw }
-      continue
-    }
-
-    panic("the flaw was missed")
-  }
 }

@@ -5,16 +5,16 @@
 import children { Children }
 import exec
 import tasks
+import ./checker { BadAnswer, Checker, Purpose }
 import ./escaping
-import ./exchange { Answer, BadAnswer, Exchange }
+import ./exchange { Answer, Exchange }
 import ./fields { Dialect }
 
 // How long a filter's processes get to end by themselves before they're killed.
 const grace = 1s
 
-// `is_pure` declares that the command's answer depends on the value alone. `parts` is how many
-// columns it adds, or none if it overwrites fields.
-pub data Declared { command: Text, is_pure: Bool = false, parts: Size? = none }
+// `is_pure` declares that the command's answer depends on the value alone.
+pub data Declared { command: Text, is_pure: Bool = false, purpose: Purpose = :overwrite }
 
 pub type Fault =
   | did_not_succeed(exec.ExitStatus)
@@ -29,6 +29,7 @@ pub data Interrupted {}
 type Filter {
   command: Text,
   exchange: Exchange,
+  checker: Checker,
   unsent: List<u8>? = none,  // It was taken from the exchange, but the filter had no room for it.
   status: exec.ExitStatus? = none,
 }
@@ -51,7 +52,7 @@ pub fn Pool.start(declared: [Declared], dialect: Dialect, memory_bytes: Size) ->
   // No filter is left out, and only one that's declared pure is spared its repeats.
   claim result.filters.size == declared.size
     and every i in 0..declared.size { result.filters[i].exchange.is_pure == declared[i].is_pure }
-  claim every i in 0..declared.size { result.filters[i].exchange.parts == declared[i].parts }
+  claim every i in 0..declared.size { result.filters[i].checker.purpose == declared[i].purpose }
 
   options = exec.Start {
     input: :pipe,
@@ -62,12 +63,13 @@ pub fn Pool.start(declared: [Declared], dialect: Dialect, memory_bytes: Size) ->
 
   var pool = Pool { filters: [], processes: Children<Size>.new(max_queued_bytes: 0) }
   for index, filter in declared {
-    Declared { command, is_pure, parts } = filter
+    Declared { command, is_pure, purpose } = filter
     started = exec.start(exec.any_program("/bin/sh", ["-c", command]), options)
     is_new = pool.processes.add(index, started)
     if not is_new { panic("each filter has its own index") }
-    exchange = Exchange.new(dialect, is_pure, memory_bytes, parts)
-    pool.filters.push(Filter { command, exchange })
+    parts: Size? = if purpose is :add(count) { count } else { none }
+    exchange = Exchange.new(is_pure, memory_bytes, parts)
+    pool.filters.push(Filter { command, exchange, checker: Checker.new(dialect, purpose) })
   }
 
   pool
@@ -170,7 +172,7 @@ pub fn Answers.parts_for(edit self, filter: Size, values: [List<u8>]) -> List<Li
 
 // Whether stitching may still refuse one of the answers.
 pub fn Answers.are_doubtful(self) -> Bool {
-  @filters.any(filter => filter.exchange.has_doubtful_answer)
+  @filters.any(filter => filter.checker.has_doubtful_answer)
 }
 
 pub fn Answers.refusal(self, filter: Size, bad: BadAnswer) -> FilterFailed {
@@ -223,14 +225,15 @@ fn Pool.check_counts(self) -> Bool {
 }
 
 fn Filter.receive(edit self, take chunk: List<u8>) {
-  @exchange.receive(chunk) catch BadAnswer(bad) { fail @failure(:bad_answer(bad)) }
+  @exchange.receive(chunk)
+  @checker.receive(chunk) catch BadAnswer(bad) { fail @failure(:bad_answer(bad)) }
 }
 
 fn Filter.end(edit self, outcome: exec.RunResult) {
   @status = outcome.status
   if outcome.status is not :exited(0) { fail @failure(:did_not_succeed(outcome.status)) }
   if not outcome.complete { fail @failure(:output_cut_short) }
-  @exchange.end_output() catch BadAnswer(bad) { fail @failure(:bad_answer(bad)) }
+  @checker.end_output() catch BadAnswer(bad) { fail @failure(:bad_answer(bad)) }
 }
 
 // Fails if the filter's count can't come right any more.

@@ -1,7 +1,8 @@
 // Rebuilds a record with its answers in place of the chosen fields, and any new fields at its end.
 part proofs/stitch
 
-import ./exchange { Answer, BadAnswer, Flaw }
+import ./checker { BadAnswer, Flaw }
+import ./exchange { Answer }
 import ./fields { Dialect, byte_order_mark }
 import ./grammar { Row }
 import ./records { Record, Span }
