@@ -3,9 +3,7 @@ import streams
 import system
 import ./escaping
 import ./fields { Dialect }
-
-// What a filter's answers are for. One that adds columns has a part for each.
-pub type Purpose = overwrite | add(parts: Size)
+import ./purpose { Purpose }
 
 pub table Flaw | message: Str {
   bad_escape   | `has a backslash that isn't part of \\, \n, \r, \t or \0`
@@ -19,7 +17,7 @@ pub data BadAnswer { line: Int, flaw: Flaw }
 
 pub type Checker {
   dialect: Dialect,
-  pub readonly purpose: Purpose,
+  purpose: Purpose,
   // Whether some answer can be used only if it turns out to equal its value.
   pub readonly has_doubtful_answer: Bool = false,
   arriving: streams.LineReader,
@@ -40,7 +38,7 @@ fn Checker.check_lines(edit self, take chunk: List<u8>, has_ended: Bool) {
     line = @arriving.line_with_ending()
     finding = match @purpose {
       :overwrite => check_value(@dialect, line)
-      :add(parts) => check_parts(@dialect, line, parts)
+      :add(_, parts) => check_parts(@dialect, line, parts)
     }
 
     match finding {

@@ -28,7 +28,7 @@ test "parts that can't be used are refused when they arrive" {
     (false, "a\tb\r", Flaw.needs_quotes),
   )
   for (before, number) in [("", 1), ("a\\rb\tc\r\n\n", 3)] {
-    var checker = Checker.new(Dialect { has_quotes }, :add(2))
+    var checker = Checker.new(Dialect { has_quotes }, :add(2, 2))
     checker.receive_all("{before}{line}") catch BadAnswer(bad) {
       expect bad == BadAnswer { line: number, flaw }
       continue
@@ -39,10 +39,12 @@ test "parts that can't be used are refused when they arrive" {
 }
 
 test "whatever was sent may be given back" (values: [List<u8>; 2], size: u8) {
-  var line = List<u8>(), overwriting = Checker.new(Dialect {}, :overwrite)
-  for value in values { escaping.put_line(edit line, value) }
-  expect overwriting.receive_all(line, Int(size) + 1) succeeds
-
-  var adding = Checker.new(Dialect {}, :add(2))
-  expect adding.receive_all(escaping.line_with_parts(values), Int(size) + 1) succeeds
+  var line = List<u8>()
+  for purpose in [Purpose.overwrite, :add(2, 2)] {
+    var checker = Checker.new(Dialect {}, purpose)
+    for question in values.chunks(purpose.values()) {
+      escaping.write_line(edit line, question)
+      for chunk in line.chunks(Int(size) + 1) { expect checker.receive(chunk) succeeds }
+    }
+  }
 }

@@ -21,27 +21,17 @@ table byte_for(letter: u8) -> u8? {
   else       => none
 }
 
-// Appends `value` as one line.
-pub fn put_line(edit out: List<u8>, value: [u8]) {
-  claim out == old out + line_for(value)
+// Sets `line` to one line that has each of `values` as a part.
+pub inline fn write_line(edit line: List<u8>, values: [List<u8>]) {
+  claim line == line_for(values)
 
-  put_escaped(edit out, value)
-  out.push('\n')
-}
-
-// Returns one line that has each of `values` as a part.
-pub fn line_with_parts(values: [List<u8>]) -> List<u8> {
-  claim result == line_for_parts(values)
-
-  var line = List<u8>()
-  line.reserve(values.sum(value => value.size + 1))
+  line.clear()
   for at, value in values {
     if at > 0 { line.push('\t') }
     put_escaped(edit line, value)
   }
 
   line.push('\n')
-  line
 }
 
 // This and `unescape` run for every value, and tiny ones take longer if they aren't inlined.
@@ -63,9 +53,9 @@ inline fn put_escaped(edit out: List<u8>, value: [u8]) {
 // Returns the value that a line spells, or none if it has a backslash that begins no escape. The
 // line may end with LF, CR LF or nothing.
 pub fn read_line(line: [u8]) -> List<u8>? {
-  // Whatever `put_line` writes reads back as the same value.
+  // Whatever `write_line` writes for one value reads back as that value.
   claim every value: [u8] {
-    if line == line_for(value) { result is some(found) and found == value }
+    if line == line_for([value]) { result is some(found) and found == value }
   } by {
     round_trip(value)
   }
@@ -84,11 +74,9 @@ pub fn has_parts(line: [u8], count: Size) -> Bool {
 // Returns the `count` values that a line's parts spell, or none if it has another number of parts
 // or a backslash that begins no escape.
 pub fn read_parts(line: [u8], count: Size) -> List<List<u8>>? {
-  // Whatever `line_with_parts` writes reads back as the same values.
+  // Whatever `write_line` writes reads back as the same values.
   claim every given: List<List<u8>> {
-    if line == line_for_parts(given) and given.size == count {
-      result is some(found) and found == given
-    }
+    if line == line_for(given) and given.size == count { result is some(found) and found == given }
   } by {
     parts_round_trip(given)
   }
@@ -134,9 +122,7 @@ inline fn unescape(text: [u8]) -> List<u8>? {
   value
 }
 
-pub spec fn line_for(value: [u8]) -> [u8] { escaped(value) + ['\n'] }
-
-pub spec fn line_for_parts(values: [List<u8>]) -> [u8] {
+pub spec fn line_for(values: [List<u8>]) -> [u8] {
   claim is_one_line(result)
 
   tabbed(values) + ['\n']
@@ -166,7 +152,7 @@ spec fn text_of(line: [u8]) -> [u8] {
 pub proof fn other_values_make_another_line(values: [List<u8>], others: [List<u8>]) {
   require values.size == others.size
 
-  claim if line_for_parts(values) == line_for_parts(others) { values == others }
+  claim if line_for(values) == line_for(others) { values == others }
 
   parts_round_trip(values)
   parts_round_trip(others)
@@ -174,9 +160,12 @@ pub proof fn other_values_make_another_line(values: [List<u8>], others: [List<u8
 
 // A value makes exactly one line, which spells that value.
 pub proof fn a_value_makes_one_line(value: [u8]) {
-  spec line = line_for(value)
+  spec line = line_for([value])
   claim line.find_where(byte => byte == '\n') == line.size - 1
   claim value_in(line) == value
+
+  prove line == escaped(value) + ['\n']
+  round_trip(value)
 }
 
 spec fn escaped(value: [u8]) -> [u8] {
@@ -221,7 +210,7 @@ proof fn round_trip(value: [u8]) {
 
 proof fn parts_round_trip(values: [List<u8>]) {
   spec parts = tabbed(values).parts('\t')
-  claim text_of(line_for_parts(values)) == tabbed(values)
+  claim text_of(line_for(values)) == tabbed(values)
   claim if tabbed(values).is_empty() {
     every value in values { value.is_empty() }
   }

@@ -1,8 +1,10 @@
-fn written(value: [u8]) -> List<u8> {
+fn line_with_parts(values: [List<u8>]) -> List<u8> {
   var line = List<u8>()
-  put_line(edit line, value)
+  write_line(edit line, values)
   line
 }
+
+fn written(value: [u8]) -> List<u8> { line_with_parts([copy value]) }
 
 test "only the awkward bytes are escaped" {
   expect written("a\\b\nc\rd\te\0é,\"") == concat([`a\\b\nc\rd\te\0é,"`, "\n"])

@@ -5,10 +5,10 @@
 import children { Children }
 import exec
 import tasks
-import ./checker { BadAnswer, Checker, Purpose }
-import ./escaping
-import ./exchange { Answer, Exchange }
+import ./checker { BadAnswer, Checker }
+import ./exchange { Exchange }
 import ./fields { Dialect }
+import ./purpose { Purpose }
 
 // How long a filter's processes get to end by themselves before they're killed.
 const grace = 1s
@@ -48,11 +48,17 @@ spec fn Filter.has_ended_well(self) -> Bool {
   @status is some(:exited(0)) and @exchange.tally.answers == @exchange.tally.values
 }
 
+// No filter but this one was sent anything, or had an answer used up.
+spec fn are_others_untouched(filter: Int, before: [Filter], after: [Filter]) -> Bool {
+  after.size == before.size
+    and every other in 0..after.size { other == filter or identical(after[other], before[other]) }
+}
+
 pub fn Pool.start(declared: [Declared], dialect: Dialect, memory_bytes: Size) -> Pool {
   // No filter is left out, and only one that's declared pure is spared its repeats.
   claim result.filters.size == declared.size
     and every i in 0..declared.size { result.filters[i].exchange.is_pure == declared[i].is_pure }
-  claim every i in 0..declared.size { result.filters[i].checker.purpose == declared[i].purpose }
+  claim every i in 0..declared.size { result.filters[i].exchange.purpose == declared[i].purpose }
 
   options = exec.Start {
     input: :pipe,
@@ -67,35 +73,19 @@ pub fn Pool.start(declared: [Declared], dialect: Dialect, memory_bytes: Size) ->
     started = exec.start(exec.any_program("/bin/sh", ["-c", command]), options)
     is_new = pool.processes.add(index, started)
     if not is_new { panic("each filter has its own index") }
-    parts: Size? = if purpose is :add(count) { count } else { none }
-    exchange = Exchange.new(is_pure, memory_bytes, parts)
+    exchange = Exchange.new(purpose, is_pure, memory_bytes)
     pool.filters.push(Filter { command, exchange, checker: Checker.new(dialect, purpose) })
   }
 
   pool
 }
 
-pub fn Pool.ask(edit self, filter: Size, value: [u8]) {
-  // This filter is sent this value, unless it's spared a repeat, and no other is sent anything.
-  spec asked = old @filters[filter].exchange
-  claim @filters[filter].exchange.sent
-    == if asked.is_pure and asked.sent.has(value) { asked.sent } else { asked.sent + [value] }
-  claim @filters.size == old @filters.size and every other in 0..@filters.size {
-    other == filter or identical(@filters[other], (old @filters)[other])
-  }
+// Sends a filter these values, together on one line.
+pub fn Pool.ask(edit self, filter: Size, values: [List<u8>]) {
+  claim @filters[filter].exchange.sent == (old @filters[filter].exchange).sent_after(values)
+  claim are_others_untouched(filter, old @filters, @filters)
 
-  @filters[filter].exchange.ask(value)
-}
-
-// Sends one record's values to a filter that adds columns.
-pub fn Pool.ask_together(edit self, filter: Size, values: [List<u8>]) {
-  claim @filters[filter].exchange.sent
-    == (old @filters[filter].exchange).sent_after(escaping.line_for_parts(values))
-  claim @filters.size == old @filters.size and every other in 0..@filters.size {
-    other == filter or identical(@filters[other], (old @filters)[other])
-  }
-
-  @filters[filter].exchange.ask_together(values)
+  @filters[filter].exchange.ask(values)
 }
 
 // Serves the filters during `wait`, which is canceled if one of them needs attention first.
@@ -143,31 +133,21 @@ pub fn Pool.stop(edit self) {
   @processes.stop_all()
 }
 
-// Call this for each value in the order of the calls of `Pool.ask`.
-pub fn Answers.answer_to(edit self, filter: Size, value: [u8]) -> Answer {
-  // The answer is this filter's, and no other filter's answers are used up.
+// Call this in the order of the calls of `Pool.ask`. It sets `parts` to the filter's answer, and
+// returns the number of its line.
+pub fn Answers.answer_to(
+  edit self,
+  filter: Size,
+  values: [List<u8>],
+  edit parts: List<List<u8>>,
+) -> Int {
   claim if succeeds {
-    @filters[filter].exchange.has_answered(old @filters[filter].exchange, value, result)
+    @filters[filter].exchange.has_answered(old @filters[filter].exchange, values, result, parts)
   }
 
-  claim @filters.size == old @filters.size and every other in 0..@filters.size {
-    other == filter or identical(@filters[other], (old @filters)[other])
-  }
+  claim are_others_untouched(filter, old @filters, @filters)
 
-  @filters[filter].exchange.answer_to(value)
-}
-
-// The same for the calls of `Pool.ask_together`. It returns the answer's parts.
-pub fn Answers.parts_for(edit self, filter: Size, values: [List<u8>]) -> List<List<u8>> {
-  claim if succeeds {
-    @filters[filter].exchange.has_given_parts(old @filters[filter].exchange, values, result)
-  }
-
-  claim @filters.size == old @filters.size and every other in 0..@filters.size {
-    other == filter or identical(@filters[other], (old @filters)[other])
-  }
-
-  @filters[filter].exchange.parts_for(values)
+  @filters[filter].exchange.answer_to(values, edit parts)
 }
 
 // Whether stitching may still refuse one of the answers.

@@ -29,7 +29,7 @@ with Exec, Scripts = shell(),
 fn pool_of(commands: [Text], values: [Str] = ["a", "b"]) -> Pool {
   var pool = Pool.start(commands.map(command => Declared { command }), Dialect {}, 1000)
   for index in 0..commands.size {
-    for value in values { pool.ask(index, value) }
+    for value in values { pool.ask(index, [copy value.bytes]) }
   }
 
   pool
@@ -40,10 +40,16 @@ fn answers_of(commands: [Text], values: [Str] = ["a", "b"]) -> Answers {
   pool.finish()
 }
 
+fn Answers.value_for(edit self, filter: Size, value: Str) -> List<u8> {
+  var parts = List<List<u8>>()
+  _ = @answer_to(filter, [copy value.bytes], edit parts)
+  parts[0]
+}
+
 test "filters may answer before or after they read more than a pipe holds" {
   long = "v".repeat(100_000)
   var answers = answers_of(["late", "early"], [long, long])
-  expect [0, 1, 0, 1].map(filter => answers.answer_to(filter, long).value).join([]) == "1x2y".bytes
+  expect [0, 1, 0, 1].map(filter => answers.value_for(filter, long)).join([]) == "1x2y".bytes
 }
 
 test "a filter gets its values while more are awaited" {
@@ -56,11 +62,11 @@ test "a filter that's ahead of its values is judged by the final count" {
   var pool = pool_of(["early"], [])
   for value in ["a", "b"] {
     _ = pool.serve_during(() => tasks.sleep(1s))
-    pool.ask(0, value)
+    pool.ask(0, [copy value.bytes])
   }
 
   var answers = pool.finish()
-  expect answers.answer_to(0, "a").value == "x".bytes
+  expect answers.value_for(0, "a") == "x".bytes
 }
 
 test "one filter's fault is reported without waiting for the others" {

@@ -5,12 +5,12 @@ import io
 import tasks
 import ./fields { Dialect }
 import ./filters { Answers, Declared, Interrupted, Pool }
-import ./layout { Layout }
+import ./layout { Layout, Lookup }
 import ./records { Record, Splitter }
-import ./selection { Choice, Selection }
+import ./selection { Choice, Route, Selection }
 import ./source { Source }
 import ./spool { Spool }
-import ./stitch { Unwritable }
+import ./stitch { Answer, Unwritable }
 
 pub data Job {
   dialect: Dialect,
@@ -57,8 +57,10 @@ fn Job.ask_filters(
   // The table was read to its end, which is where a file is looked at for the last time.
   claim if succeeds { last Source.next returned :end }
 
-  // A blank value is never sent if blanks are skipped.
-  claim before Pool.ask(_, _, value) { not (@skips_blanks and fields.is_blank(value)) }
+  // If blanks are skipped, no line is sent that has nothing else.
+  claim before Pool.ask(_, _, values) {
+    not (@skips_blanks and every value in values { fields.is_blank(value) })
+  }
 
   var splitter = Splitter.new(@dialect), layout = copy @layout
   loop {
@@ -74,7 +76,7 @@ fn Job.ask_filters(
     while splitter.next() {
       record = splitter.record()
       selection.admit(record)
-      for route in selection.current { pool.ask(route.filter, record.value(route.field)) }
+      for route in selection.current { pool.ask(route.filter, [record.value(route.field)]) }
       if edit layout is some(columns) { ask_lookups(record, edit columns, edit pool) }
     }
 
@@ -89,13 +91,12 @@ fn ask_lookups(record: Record, edit layout: Layout, edit pool: Pool) {
   // or they're skipped.
   spec is_header = old layout.has_header and old layout.width is none
   claim if record.fields.is_empty() or is_header {
-    Pool.ask_together never called
+    Pool.ask never called
   } else if succeeds {
-    Pool.ask_together.calls.size
-        == layout.lookups.count(lookup => not layout.is_skipped(lookup, record))
+    Pool.ask.calls.size == layout.lookups.count(lookup => not layout.is_skipped(lookup, record))
       and every lookup in layout.lookups {
         layout.is_skipped(lookup, record)
-          or any Pool.ask_together(_, filter, values) returned _ {
+          or any Pool.ask(_, filter, values) returned _ {
             filter == lookup.filter and lookup.are_values_in(values, record)
           }
       }
@@ -103,9 +104,7 @@ fn ask_lookups(record: Record, edit layout: Layout, edit pool: Pool) {
 
   if layout.admit(record) is not :body { return }
   for lookup in layout.lookups {
-    if not layout.skips(lookup, record) {
-      pool.ask_together(lookup.filter, lookup.values_in(record))
-    }
+    if not layout.skips(lookup, record) { pool.ask(lookup.filter, lookup.values_in(record)) }
   }
 }
 
@@ -134,6 +133,7 @@ fn Job.rebuild(
   // One that's like a byte-order mark needs no such care, since it's refused in the first record.
   var held: Spool? = if answers.are_doubtful() { Spool.new(@memory_bytes) } else { none }
   var splitter = Splitter.new(@dialect), layout = copy @layout, out = List<u8>()
+  var parts = List<List<u8>>()
   var added = List<List<u8>>()  // Making it for each record would slow down runs that add nothing.
   loop {
     // Nothing is carried over from one chunk to the next.
@@ -152,7 +152,7 @@ fn Job.rebuild(
       record = splitter.record()
       selection.admit(record)
       routes = selection.current
-      given = routes.map(route => answers.answer_to(route.filter, record.value(route.field)))
+      given = routes.map(route => answer_for(route, record, edit answers, edit parts))
       if edit layout is some(columns) {
         added = values_added_to(record, edit columns, edit answers)
       }
@@ -196,10 +196,8 @@ fn values_added_to(record: Record, edit layout: Layout, edit answers: Answers) -
       if layout.is_skipped(lookup, record) {
         layout.are_in_columns_of(i, layout.additions[i].empty_parts(), new_values)
       } else {
-        any Answers.parts_for(_, filter, values) returned parts {
-          filter == lookup.filter
-            and lookup.are_values_in(values, record)
-            and layout.are_in_columns_of(i, parts, new_values)
+        any parts_for(asked, about, _) returned parts {
+          asked == lookup and about == record and layout.are_in_columns_of(i, parts, new_values)
         }
       }
     }
@@ -207,8 +205,7 @@ fn values_added_to(record: Record, edit layout: Layout, edit answers: Answers) -
 
   // A line that wasn't sent uses up no answer.
   claim if succeeds and not record.fields.is_empty() and not is_header {
-    Answers.parts_for.calls.size
-      == layout.lookups.count(lookup => not layout.is_skipped(lookup, record))
+    parts_for.calls.size == layout.lookups.count(lookup => not layout.is_skipped(lookup, record))
   }
 
   match layout.admit(record) {
@@ -221,15 +218,13 @@ fn values_added_to(record: Record, edit layout: Layout, edit answers: Answers) -
           if layout.is_skipped(layout.lookups[i], record) {
             given[i] == layout.additions[i].empty_parts()
           } else {
-            any Answers.parts_for(_, filter, values) returned parts {
-              filter == layout.lookups[i].filter
-                and layout.lookups[i].are_values_in(values, record)
-                and parts == given[i]
+            any parts_for(asked, about, _) returned parts {
+              asked == layout.lookups[i] and about == record and parts == given[i]
             }
           }
         }
 
-        invariant Answers.parts_for.calls.size
+        invariant parts_for.calls.size
           == layout.lookups[..at].count(earlier => not layout.is_skipped(earlier, record))
 
         // A line that wasn't sent has no answer, but the record has to be as wide as the others.
@@ -237,7 +232,7 @@ fn values_added_to(record: Record, edit layout: Layout, edit answers: Answers) -
           if layout.skips(lookup, record) {
             layout.additions[at].empty_parts()
           } else {
-            answers.parts_for(lookup.filter, lookup.values_in(record))
+            parts_for(lookup, record, edit answers)
           }
         )
       }
@@ -245,6 +240,23 @@ fn values_added_to(record: Record, edit layout: Layout, edit answers: Answers) -
       layout.added_to(record, given)
     }
   }
+}
+
+// `parts` is only somewhere to put the answer, since making a list for each would slow down a run.
+fn answer_for(
+  route: Route,
+  record: Record,
+  edit answers: Answers,
+  edit parts: List<List<u8>>,
+) -> Answer {
+  line = answers.answer_to(route.filter, [record.value(route.field)], edit parts)
+  Answer { line, value: parts.pop() else panic("a filter that overwrites gives one part") }
+}
+
+fn parts_for(lookup: Lookup, record: Record, edit answers: Answers) -> List<List<u8>> {
+  var parts = List<List<u8>>()
+  _ = answers.answer_to(lookup.filter, lookup.values_in(record), edit parts)
+  parts
 }
 
 // Empties `out` into the spool that holds the table back, or publishes it if there's none.

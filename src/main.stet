@@ -101,7 +101,7 @@ fn job_for(options: Options) -> Job {
     declared.push(Declared {
       command,
       is_pure: adder is :add_pure(_, _, _),
-      purpose: :add(addition.names.size),
+      purpose: :add(addition.columns.size, addition.names.size),
     })
 
     additions.push(addition)

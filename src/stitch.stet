@@ -2,11 +2,13 @@
 part proofs/stitch
 
 import ./checker { BadAnswer, Flaw }
-import ./exchange { Answer }
 import ./fields { Dialect, byte_order_mark }
 import ./grammar { Row }
 import ./records { Record, Span }
 import ./selection { Route }
+
+// What a chosen field is to say. `line` is the line of the filter's output that said so.
+pub data Answer { line: Int, value: List<u8> }
 
 pub data Change { span: Span, field: List<u8> }
 
