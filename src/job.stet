@@ -5,9 +5,10 @@ import io
 import tasks
 import ./fields { Dialect }
 import ./filters { Answers, Declared, Interrupted, Pool }
-import ./layout { Layout, Lookup }
+import ./layout { Addition, Lookup }
+import ./pass { Pass }
 import ./records { Record, Splitter }
-import ./selection { Choice, Route, Selection }
+import ./selection { Choice, Route }
 import ./source { Source }
 import ./spool { Spool }
 import ./stitch { Answer, Unwritable }
@@ -17,7 +18,7 @@ pub data Job {
   has_header: Bool,
   skips_blanks: Bool,
   choices: List<Choice>,
-  layout: Layout?,  // It's none unless columns are added. Each pass follows a copy.
+  additions: List<Addition>,
   filters: List<Declared>,
   memory_bytes: Size,
 }
@@ -32,25 +33,23 @@ pub fn Job.run(self, take input: Source, publish: fn([u8]) fails io.Error) {
   claim never uses Stdout except [publish]
   claim never uses files except [publish, files.read, exec.start, Spool.add, Spool.next]
 
-  selection = Selection.new(@choices, @has_header, @skips_blanks)
+  start = Pass.new(@choices, @additions, @has_header)  // Each pass follows a copy.
   var waiting = Spool.new(@memory_bytes), pool = Pool.start(@filters, @dialect, @memory_bytes)
-  answers = @ask_filters(input, selection, edit waiting, edit pool) catch failure {
+  answers = @ask_filters(input, start, edit waiting, edit pool) catch failure {
     pool.stop()
     fail failure
   }
 
-  @rebuild(waiting, selection, answers, publish)
+  @rebuild(waiting, start, answers, publish)
 }
 
 fn Job.ask_filters(
   self,
   take input: Source,
-  take selection: Selection,
+  take pass: Pass,
   edit waiting: Spool,
   edit pool: Pool,
 ) -> Answers {
-  proved require selection.skips_blanks == @skips_blanks
-
   // No filter is dropped on the way, so every one of them has ended well.
   claim if succeeds { result.count() == (old pool).count() }
 
@@ -62,10 +61,8 @@ fn Job.ask_filters(
     not (@skips_blanks and every value in values { fields.is_blank(value) })
   }
 
-  var splitter = Splitter.new(@dialect), layout = copy @layout
+  var splitter = Splitter.new(@dialect)
   loop {
-    invariant selection.skips_blanks == @skips_blanks
-
     chunk: List<u8>? = match pool.serve_during(() => input.next()) {
       :chunk(bytes) => bytes
       :end => none
@@ -75,9 +72,9 @@ fn Job.ask_filters(
     splitter.add(chunk)
     while splitter.next() {
       record = splitter.record()
-      selection.admit(record)
-      for route in selection.current { pool.ask(route.filter, [record.value(route.field)]) }
-      if edit layout is some(columns) { ask_lookups(record, edit columns, edit pool) }
+      pass.admit(record, @skips_blanks)
+      for route in pass.picked { pool.ask(route.filter, [record.value(route.field)]) }
+      @ask_lookups(record, pass, edit pool)
     }
 
     waiting.add(chunk else break)
@@ -86,37 +83,39 @@ fn Job.ask_filters(
   pool.finish()
 }
 
-fn ask_lookups(record: Record, edit layout: Layout, edit pool: Pool) {
+fn Job.ask_lookups(self, record: Record, pass: Pass, edit pool: Pool) {
   // Each filter is asked about this record's own values, unless it's the header or an empty line,
   // or they're skipped.
-  spec is_header = old layout.has_header and old layout.width is none
-  claim if record.fields.is_empty() or is_header {
+  claim if pass.role is :body and pass.layout is some(layout) {
+    fails
+      or (Pool.ask.calls.size
+          == layout.lookups.count(lookup => not lookup.is_skipped(record, @skips_blanks))
+        and every lookup in layout.lookups {
+          lookup.is_skipped(record, @skips_blanks)
+            or any Pool.ask(_, filter, values) returned _ {
+              filter == lookup.filter and lookup.are_values_in(values, record)
+            }
+        })
+  } else {
     Pool.ask never called
-  } else if succeeds {
-    Pool.ask.calls.size == layout.lookups.count(lookup => not layout.is_skipped(lookup, record))
-      and every lookup in layout.lookups {
-        layout.is_skipped(lookup, record)
-          or any Pool.ask(_, filter, values) returned _ {
-            filter == lookup.filter and lookup.are_values_in(values, record)
-          }
-      }
   }
 
-  if layout.admit(record) is not :body { return }
+  layout = pass.layout else return
+  if pass.role is not :body { return }
+
+  layout.check(record)
   for lookup in layout.lookups {
-    if not layout.skips(lookup, record) { pool.ask(lookup.filter, lookup.values_in(record)) }
+    if not lookup.skips(record, @skips_blanks) { pool.ask(lookup.filter, lookup.values_in(record)) }
   }
 }
 
 fn Job.rebuild(
   self,
   take waiting: Spool,
-  take selection: Selection,
+  take pass: Pass,
   take answers: Answers,
   publish: fn([u8]) fails io.Error,
 ) {
-  proved require selection.skips_blanks == @skips_blanks
-
   // Stitching changes only the fields that have routes, so a skipped blank comes out as it went in.
   claim before stitch.put_record(_, record, routes, _, _) {
     every route in routes { not (@skips_blanks and record.is_blank_at(route.field)) }
@@ -132,31 +131,23 @@ fn Job.rebuild(
   // If an answer may yet be refused, the table is held back, so that half of it is never printed.
   // One that's like a byte-order mark needs no such care, since it's refused in the first record.
   var held: Spool? = if answers.are_doubtful() { Spool.new(@memory_bytes) } else { none }
-  var splitter = Splitter.new(@dialect), layout = copy @layout, out = List<u8>()
+  var splitter = Splitter.new(@dialect), out = List<u8>()
   var parts = List<List<u8>>()
-  var added = List<List<u8>>()  // Making it for each record would slow down runs that add nothing.
   loop {
     // Nothing is carried over from one chunk to the next.
     invariant out.is_empty()
-    invariant layout is not none or added.is_empty()
-    invariant selection.skips_blanks == @skips_blanks
 
     chunk = waiting.next()
     splitter.add(chunk)
     while splitter.next() {
       // The prover can find this by itself, but takes a minute.
       invariant out.size <= min(@memory_bytes, spool.piece_size)
-      invariant layout is not none or added.is_empty()
-      invariant selection.skips_blanks == @skips_blanks
 
       record = splitter.record()
-      selection.admit(record)
-      routes = selection.current
+      pass.admit(record, @skips_blanks)
+      routes = pass.picked
       given = routes.map(route => answer_for(route, record, edit answers, edit parts))
-      if edit layout is some(columns) {
-        added = values_added_to(record, edit columns, edit answers)
-      }
-
+      added = @values_added_to(record, pass, edit answers)
       stitch.put_record(edit out, record, routes, given, added) catch unwritable {
         fail answers.refusal(unwritable.filter, unwritable.bad)
       }
@@ -176,70 +167,64 @@ fn Job.rebuild(
 }
 
 // Returns what the fields after the next record's own have to say.
-fn values_added_to(record: Record, edit layout: Layout, edit answers: Answers) -> List<List<u8>> {
-  claim if succeeds and record.fields.is_empty() { result.is_empty() }
+fn Job.values_added_to(self, record: Record, pass: Pass, edit answers: Answers) -> List<List<u8>> {
+  proved require pass.role is not :header
+    or (pass.layout?.width else record.fields.size) == record.fields.size
+
+  claim if succeeds and (pass.role is :empty_line or pass.layout is none) { result.is_empty() }
 
   // Every record, header or not, comes out as wide as the first, with the new columns after that.
-  spec width = old layout.width else record.fields.size
-  claim if succeeds and not record.fields.is_empty() {
-    layout.width == width
-      and record.fields.size <= width
-      and record.fields.size + result.size == width + layout.new_columns()
+  claim if succeeds and pass.role is not :empty_line and pass.layout is some(layout) {
+    record.fields.size <= layout.width
+      and record.fields.size + result.size == layout.width + layout.new_columns()
   }
 
-  // A filter's columns hold its answer to this record's own values, or are empty if it wasn't
-  // asked.
-  spec is_header = old layout.has_header and old layout.width is none
-  claim if succeeds and not record.fields.is_empty() and not is_header {
-    new_values = result[width - record.fields.size..]
-    every i, lookup in layout.lookups {
-      if layout.is_skipped(lookup, record) {
-        layout.are_in_columns_of(i, layout.additions[i].empty_parts(), new_values)
-      } else {
-        any parts_for(asked, about, _) returned parts {
-          asked == lookup and about == record and layout.are_in_columns_of(i, parts, new_values)
-        }
+  // Each filter's columns hold the parts that it has for this record.
+  claim if succeeds and pass.role is :body and pass.layout is some(layout) {
+    new_values = result[layout.width - record.fields.size..]
+    Job.parts_for.calls.size == layout.lookups.size and every i, lookup in layout.lookups {
+      any Job.parts_for(_, asked, about, _) returned parts {
+        asked == lookup and about == record and layout.are_in_columns_of(i, parts, new_values)
       }
     }
   }
 
-  // A line that wasn't sent uses up no answer.
-  claim if succeeds and not record.fields.is_empty() and not is_header {
-    parts_for.calls.size == layout.lookups.count(lookup => not layout.is_skipped(lookup, record))
-  }
-
-  match layout.admit(record) {
+  layout = pass.layout else return []
+  match pass.role {
     :empty_line => []
     :header => layout.names()
     :body => {
+      layout.check(record)
       var given = List<List<List<u8>>>()
-      for at, lookup in layout.lookups {
-        invariant given.size == at and every i in 0..at {
-          if layout.is_skipped(layout.lookups[i], record) {
-            given[i] == layout.additions[i].empty_parts()
-          } else {
-            any parts_for(asked, about, _) returned parts {
-              asked == layout.lookups[i] and about == record and parts == given[i]
-            }
-          }
+      for lookup in layout.lookups {
+        invariant every i, parts in given {
+          Job.parts_for(_, layout.lookups[i], record, _) returned parts
         }
 
-        invariant parts_for.calls.size
-          == layout.lookups[..at].count(earlier => not layout.is_skipped(earlier, record))
-
-        // A line that wasn't sent has no answer, but the record has to be as wide as the others.
-        given.push(
-          if layout.skips(lookup, record) {
-            layout.additions[at].empty_parts()
-          } else {
-            parts_for(lookup, record, edit answers)
-          }
-        )
+        given.push(@parts_for(lookup, record, edit answers))
       }
 
       layout.added_to(record, given)
     }
   }
+}
+
+fn Job.parts_for(self, lookup: Lookup, record: Record, edit answers: Answers) -> List<List<u8>> {
+  // A line that wasn't sent uses up no answer. Any other has the one to this record's own values.
+  claim if lookup.is_skipped(record, @skips_blanks) {
+    Answers.answer_to never called and succeeds and every part in result { part.is_empty() }
+  } else if succeeds {
+    Answers.answer_to.calls.size == 1
+      and any Answers.answer_to(_, filter, values, parts) returned _ {
+        filter == lookup.filter and lookup.are_values_in(values, record) and parts == result
+      }
+  }
+
+  if lookup.skips(record, @skips_blanks) { return List.filled(lookup.parts, List<u8>()) }
+
+  var parts = List<List<u8>>()
+  _ = answers.answer_to(lookup.filter, lookup.values_in(record), edit parts)
+  parts
 }
 
 // `parts` is only somewhere to put the answer, since making a list for each would slow down a run.
@@ -251,12 +236,6 @@ fn answer_for(
 ) -> Answer {
   line = answers.answer_to(route.filter, [record.value(route.field)], edit parts)
   Answer { line, value: parts.pop() else panic("a filter that overwrites gives one part") }
-}
-
-fn parts_for(lookup: Lookup, record: Record, edit answers: Answers) -> List<List<u8>> {
-  var parts = List<List<u8>>()
-  _ = answers.answer_to(lookup.filter, lookup.values_in(record), edit parts)
-  parts
 }
 
 // Empties `out` into the spool that holds the table back, or publishes it if there's none.

@@ -18,7 +18,7 @@ fn pieces_for(table: Str, output: Str, is_pure: Bool, memory_bytes: Size) -> Lis
     has_header: false,
     skips_blanks: false,
     choices: [Choice { column: "1".bytes, filter: 0 }],
-    layout: none,
+    additions: [],
     filters: [Declared { command: "filter", is_pure }],
     memory_bytes,
   }

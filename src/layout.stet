@@ -1,13 +1,14 @@
 // Works out which fields of a record are looked up together, and where the new columns stand.
+import ./columns { ColumnName }
 import ./fields { Dialect }
 import ./records { Record }
-import ./selection { BadColumn, ColumnName, ShortRecord }
 
 // The columns that a filter reads, the names of those that it adds, and its index.
 pub data Addition { columns: List<ColumnName>, names: List<ColumnName>, filter: Size }
 
-// The fields that make up a filter's line, in order. All are indexes, counting from 0.
-pub data Lookup { fields: List<Size>, filter: Size }
+// The fields that make up a filter's line, in order, and that filter. All are indexes, counting
+// from 0. `parts` is the number of columns that it adds.
+pub data Lookup { fields: List<Size>, filter: Size, parts: Size }
 
 pub table NameMistake | message: Str {
   given_twice         | "is given twice"
@@ -18,118 +19,57 @@ pub table NameMistake | message: Str {
 pub data BadName { name: List<u8>, mistake: NameMistake }
 pub data LongRecord { line: Int, fields: Size, width: Size }
 
-pub type Role = empty_line | header | body
-
-// It follows one pass through the table. `width` is none until the first record has been seen, and
-// there are no lookups until the header has, if there is one.
+// `width` is the number of fields in the table's first record.
 pub type Layout {
   pub readonly additions: List<Addition>,
-  pub readonly has_header: Bool,
-  pub readonly skips_blanks: Bool,
   pub readonly lookups: List<Lookup>,
-  pub readonly width: Size? = none,
-  pub readonly headings: List<List<u8>>? = none,
+  pub readonly width: Size,
 }
-  claim (@headings is not none) == (@has_header and @width is not none)
-  claim (@has_header and @width is none) or are_lookups_for(@lookups, @additions, @headings)
 
-  // No column is doubled.
-  claim if @headings is some(headings) {
-    every addition in @additions {
-      every name in addition.names { not headings.has(name) }
-    }
-  }
-
-pub fn Layout.new(
-  additions: [Addition],
-  dialect: Dialect,
-  has_header: Bool,
-  skips_blanks: Bool,
-) -> Layout {
-  claim if succeeds {
-    result.additions == additions and result.has_header == has_header and result.width is none
-  }
-
-  claim if succeeds { result.skips_blanks == skips_blanks }
-
+// Refuses the additions that are wrong whatever the table holds.
+pub fn check_additions(additions: [Addition], dialect: Dialect, has_header: Bool) {
   var seen = Set<List<u8>>()
   for name in names_in(additions) {
     if not seen.add(name) { fail BadName { name, mistake: :given_twice } }
     if has_header and not dialect.can_hold(name) { fail BadName { name, mistake: :needs_quotes } }
   }
 
-  Layout {
-    additions,
-    has_header,
-    skips_blanks,
-    lookups: if has_header { [] } else { resolve(additions, none) },
-  }
+  if not has_header { _ = lookups_for(additions, none) }
 }
 
-// Checks that the table's next record fits, and returns what it is to the new columns.
-pub fn Layout.admit(edit self, record: Record) -> Role {
-  spec is_empty_line = record.fields.is_empty()
-  spec is_header = old @has_header and old @width is none and not is_empty_line
-  claim if succeeds {
-    (result is :empty_line) == is_empty_line and (result is :header) == is_header
+// `headings` is none if the table has no header.
+pub fn Layout.new(additions: [Addition], headings: [List<u8>]?, width: Size) -> Layout {
+  claim if succeeds { result.is_for(additions, headings) and result.width == width }
+
+  if headings is some(all)
+      and names_in(additions).first_where(name => all.has(name)) is some(name) {
+    fail BadName { name, mistake: :already_a_heading }
   }
 
-  claim @additions == old @additions and @has_header == old @has_header
-  claim @skips_blanks == old @skips_blanks
+  Layout { additions, lookups: lookups_for(additions, headings), width }
+}
 
-  // The first record sets the width, and nothing changes after it.
-  claim if is_empty_line or old @width is not none {
-    self == old self
-  } else {
-    fails or @width == record.fields.size
+// Refuses a record that's too long, or lacks a field that's looked up.
+pub fn Layout.check(self, record: Record) {
+  claim succeeds
+    == (record.fields.size <= @width and every lookup in @lookups {
+      every field in lookup.fields { field < record.fields.size }
+    })
+
+  if record.fields.size > @width {
+    fail LongRecord { line: record.line, fields: record.fields.size, width: @width }
   }
 
-  claim if succeeds and is_header {
-    @headings is some(headings)
-      and headings.size == record.fields.size
-      and every i in 0..headings.size { headings[i] == record.value_at(i) }
-  }
-
-  // Any other record is refused just if it's too long, or lacks a field that's looked up.
-  claim if not is_empty_line and not is_header {
-    succeeds
-      == (record.fields.size <= (old @width else record.fields.size) and every lookup in @lookups {
-        every field in lookup.fields { field < record.fields.size }
-      })
-  }
-
-  if record.fields.is_empty() { return :empty_line }
-
-  size = record.fields.size
-  if @width is none and @has_header {
-    headings = List.filled_by(size, index => record.value(index))
-    if @names().first_where(name => headings.has(name)) is some(name) {
-      fail BadName { name, mistake: :already_a_heading }
-    }
-
-    @lookups = resolve(@additions, headings)
-    @width = size
-    @headings = headings
-    return :header
-  }
-
-  width = @width else size
-  if size > width { fail LongRecord { line: record.line, fields: size, width } }
   for lookup in @lookups {
-    if lookup.fields.first_where(field => field >= size) is some(field) {
-      fail ShortRecord { line: record.line, fields: size, needed: field + 1 }
-    }
+    for field in lookup.fields { columns.require_field(record, field) }
   }
-
-  @width = width
-  :body
 }
 
 // Whether this record's line is kept from the lookup's filter. Both passes go by this.
-pub fn Layout.skips(self, lookup: Lookup, record: Record) -> Bool {
-  claim result == @is_skipped(lookup, record)
+pub fn Lookup.skips(self, record: Record, skips_blanks: Bool) -> Bool {
+  claim result == @is_skipped(record, skips_blanks)
 
-  @skips_blanks and lookup.fields.all(field => record.has_blank_value(field))
+  skips_blanks and @fields.all(field => record.has_blank_value(field))
 }
 
 // The new columns' names, from left to right.
@@ -146,13 +86,12 @@ pub fn Layout.added_to(self, record: Record, take answers: List<List<List<u8>>>)
   require answers.size == @additions.size
   require every i, addition in @additions { answers[i].size == addition.names.size }
 
-  spec padding = (@width else 0) - record.fields.size
+  spec padding = @width - record.fields.size
   claim padding >= 0 and result.size == padding + @new_columns()
   claim every i in 0..padding { result[i].is_empty() }
   claim every i, parts in answers { @are_in_columns_of(i, parts, result[padding..]) }
 
-  width = @width else panic("the record was admitted")
-  var added = List.filled(width - record.fields.size, List<u8>())
+  var added = List.filled(@width - record.fields.size, List<u8>())
   for at, parts in take answers {
     invariant added.size == padding + names_before(at, @additions)
 
@@ -160,13 +99,6 @@ pub fn Layout.added_to(self, record: Record, take answers: List<List<List<u8>>>)
   }
 
   added
-}
-
-// What stands in the new columns of a record whose line was skipped.
-pub fn Addition.empty_parts(self) -> List<List<u8>> {
-  claim result.size == @names.size and every part in result { part.is_empty() }
-
-  List.filled(@names.size, List<u8>())
 }
 
 // The values as they are in the input, whatever is going to overwrite them.
@@ -188,12 +120,13 @@ fn names_in(additions: [Addition]) -> List<List<u8>> {
   names
 }
 
-fn resolve(additions: [Addition], headings: [List<u8>]?) -> List<Lookup> {
+fn lookups_for(additions: [Addition], headings: [List<u8>]?) -> List<Lookup> {
   claim if succeeds { are_lookups_for(result, additions, headings) }
 
   additions.map(addition => Lookup {
-    fields: addition.columns.map(column => selection.field_named(column, headings)),
+    fields: addition.columns.map(column => columns.field_named(column, headings)),
     filter: addition.filter,
+    parts: addition.names.size,
   })
 }
 
@@ -209,8 +142,17 @@ pub spec fn Layout.are_in_columns_of(
   stand_at(values, names_before(addition, @additions), row)
 }
 
-pub spec fn Layout.is_skipped(self, lookup: Lookup, record: Record) -> Bool {
-  @skips_blanks and every field in lookup.fields { record.is_blank_at(field) }
+// It looks up the columns that these additions name, and doubles no column.
+pub spec fn Layout.is_for(self, additions: [Addition], headings: [List<u8>]?) -> Bool {
+  @additions == additions
+    and are_lookups_for(@lookups, additions, headings)
+    and (headings is not some(all) or every addition in additions {
+      every name in addition.names { not all.has(name) }
+    })
+}
+
+pub spec fn Lookup.is_skipped(self, record: Record, skips_blanks: Bool) -> Bool {
+  skips_blanks and every field in @fields { record.is_blank_at(field) }
 }
 
 pub spec fn Lookup.are_values_in(self, values: [List<u8>], record: Record) -> Bool {
@@ -232,9 +174,10 @@ spec fn stand_at(values: [List<u8>], start: Int, row: [List<u8>]) -> Bool {
 spec fn are_lookups_for(lookups: [Lookup], additions: [Addition], headings: [List<u8>]?) -> Bool {
   lookups.size == additions.size and every i, addition in additions {
     lookups[i].filter == addition.filter
+      and lookups[i].parts == addition.names.size
       and lookups[i].fields.size == addition.columns.size
       and every k, column in addition.columns {
-        selection.is_name_of(column, lookups[i].fields[k], headings)
+        columns.is_name_of(column, lookups[i].fields[k], headings)
       }
   }
 }

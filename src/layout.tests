@@ -1,29 +1,36 @@
+import ./columns { BadColumn, ShortRecord }
+import ./pass { Pass }
 import ./records { Splitter }
 
 fn names_of(list: Str) -> List<ColumnName> { list.bytes.split(',').map(name => copy name) }
 
 // Each addition is its COLUMNS and its NAMES.
-fn layout_of(additions: [(Str, Str)], has_header: Bool, has_quotes: Bool = true) -> Layout {
+fn checked(additions: [(Str, Str)], has_header: Bool, has_quotes: Bool = true) -> List<Addition> {
   given = List.filled_by(additions.size, filter => Addition {
     columns: names_of(additions[filter].0),
     names: names_of(additions[filter].1),
     filter,
   })
 
-  Layout.new(given, Dialect { has_quotes }, has_header, skips_blanks: false)
+  check_additions(given, Dialect { has_quotes }, has_header)
+  given
 }
 
 // Shows the values that each line gains, if every filter gives back what it was asked.
 fn gains(input: Str, additions: [(Str, Str)], has_header: Bool = false) -> List<Text> {
-  var layout = layout_of(additions, has_header)
+  var pass = Pass.new([], checked(additions, has_header), has_header)
   var splitter = Splitter.new(Dialect {}), shown = List<Text>()
   splitter.add(input.bytes)
   while splitter.next() {
     record = splitter.record()
-    added: List<List<u8>> = match layout.admit(record) {
-      :empty_line => []
-      :header => layout.names()
-      :body => layout.added_to(record, layout.lookups.map(lookup => lookup.values_in(record)))
+    pass.admit(record, skips_blanks: false)
+    added: List<List<u8>> = match (pass.role, pass.layout) {
+      (:empty_line, _) | (_, none) => []
+      (:header, some(layout)) => layout.names()
+      (:body, some(layout)) => {
+        layout.check(record)
+        layout.added_to(record, layout.lookups.map(lookup => lookup.values_in(record)))
+      }
     }
 
     shown.push(added.map(value => "<{value.utf8_lossy()}>").join(""))
@@ -72,11 +79,8 @@ test "a new column can't be read" {
 
 test "a new name can't be given twice" {
   has_header = each(false, true)
-  expect layout_of([("1", "x,y,x")], has_header) fails BadName { mistake: :given_twice, .. }
-  expect layout_of([("1", "x"), ("1", "y,x")], has_header) fails BadName {
-    mistake: :given_twice,
-    ..,
-  }
+  expect checked([("1", "x,y,x")], has_header) fails BadName { mistake: :given_twice, .. }
+  expect checked([("1", "x"), ("1", "y,x")], has_header) fails BadName { mistake: :given_twice, .. }
 }
 
 test "a new name can't be a heading, however that's spelled" {
@@ -87,7 +91,7 @@ test "a new name can't be a heading, however that's spelled" {
 
 test "a name that needs quotes is refused only if it would be written without them" {
   additions = [("1", each("a\nb", "a\r"))]
-  expect layout_of(additions, true, has_quotes: false) fails BadName { mistake: :needs_quotes, .. }
-  expect layout_of(additions, false, has_quotes: false) succeeds
-  expect layout_of(additions, true) succeeds
+  expect checked(additions, true, has_quotes: false) fails BadName { mistake: :needs_quotes, .. }
+  expect checked(additions, false, has_quotes: false) succeeds
+  expect checked(additions, true) succeeds
 }

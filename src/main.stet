@@ -6,14 +6,15 @@ import settings
 import sockets
 import system
 import tasks
+import ./columns { BadColumn, ColumnName, ShortRecord }
 import ./fields { Dialect }
 import ./filters { Declared, FilterFailed, Interrupted, Pool }
 import ./job { Job }
 import ./last_look
-import ./layout { Addition, BadName, Layout, LongRecord }
+import ./layout { Addition, BadName, LongRecord }
 import ./messages
 import ./records { Malformed }
-import ./selection { BadColumn, Choice, ColumnName, ShortRecord }
+import ./selection { Choice }
 import ./source { Source }
 import ./spool { Spool }
 
@@ -109,16 +110,13 @@ fn job_for(options: Options) -> Job {
 
   delimiter = parse_delimiter(options.delimiter) else panic("its type checks it")
   dialect = Dialect { delimiter, has_quotes: not options.no_quotes }
+  layout.check_additions(additions, dialect, options.header)
   Job {
     dialect,
     has_header: options.header,
     skips_blanks: options.skip_blank,
     choices,
-    layout: if additions.is_empty() {
-      none
-    } else {
-      Layout.new(additions, dialect, options.header, options.skip_blank)
-    },
+    additions,
     filters: declared,
     memory_bytes: parse_size(options.buffer) else panic("its type checks it"),
   }

@@ -1,9 +1,9 @@
 // What the user is told when a filter or the table is at fault.
 import exec
+import ./columns { BadColumn, ShortRecord }
 import ./filters { Fault, FilterFailed }
 import ./layout { BadName, LongRecord }
 import ./records { Malformed }
-import ./selection { BadColumn, ShortRecord }
 
 pub fn for_filter(failure: FilterFailed) -> Text {
   "filter '{failure.command}' {for_fault(failure.fault)}"

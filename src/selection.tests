@@ -1,4 +1,6 @@
+import ./columns { ShortRecord }
 import ./fields { Dialect }
+import ./pass { Pass }
 import ./records { Splitter }
 
 // Gives each column a filter of its own, and shows each record's routes as FIELD>FILTER.
@@ -9,13 +11,13 @@ fn routes_in(
   skips_blanks: Bool = false,
 ) -> List<Text> {
   choices = List.filled_by(columns.size, filter => Choice { column: columns[filter].bytes, filter })
-  var selection = Selection.new(choices, has_header, skips_blanks)
+  var pass = Pass.new(choices, [], has_header)
   var splitter = Splitter.new(Dialect {}), shown = List<Text>()
   splitter.add(input.bytes)
   while splitter.next() {
     record = splitter.record()
-    selection.admit(record)
-    shown.push(selection.current.map(route => "{route.field}>{route.filter}").join(" "))
+    pass.admit(record, skips_blanks)
+    shown.push(pass.picked.map(route => "{route.field}>{route.filter}").join(" "))
   }
 
   shown
