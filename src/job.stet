@@ -2,10 +2,10 @@
 // The second, which begins only when all the answers are counted, reads it back and stitches.
 import exec
 import io
-import tasks
 import ./fields { Dialect }
-import ./filters { Answers, Declared, Interrupted, Pool }
+import ./filters { Answers, Declared, Pool }
 import ./layout { Addition, Lookup }
+import ./outbox { Outbox }
 import ./pass { Pass }
 import ./records { Record, Splitter }
 import ./selection { Choice, Route }
@@ -116,54 +116,75 @@ fn Job.rebuild(
   take answers: Answers,
   publish: fn([u8]) fails io.Error,
 ) {
-  // Stitching changes only the fields that have routes, so a skipped blank comes out as it went in.
-  claim before stitch.put_record(_, record, routes, _, _) {
-    every route in routes { not (@skips_blanks and record.is_blank_at(route.field)) }
-  }
-
-  // However long the answers are, the records that are done take no more memory than a queue may.
-  claim before stitch.put_record(done, _, _, _, _) { done.size <= @memory_bytes }
-
-  // However large the buffer is, little is split or piles up between two chances to stop.
+  // However long the answers are, and however large the buffer is, little is split or piles up
+  // between two chances to stop.
   claim before Splitter.add(_, chunk) { (chunk else []).size <= spool.piece_size }
-  claim before stitch.put_record(done, _, _, _, _) { done.size <= spool.piece_size }
+  claim before stitch.put_record(done, _, _, _, _) {
+    done.size <= @memory_bytes and done.size <= spool.piece_size
+  }
 
   // If an answer may yet be refused, the table is held back, so that half of it is never printed.
   // One that's like a byte-order mark needs no such care, since it's refused in the first record.
-  var held: Spool? = if answers.are_doubtful() { Spool.new(@memory_bytes) } else { none }
-  var splitter = Splitter.new(@dialect), out = List<u8>()
-  var parts = List<List<u8>>()
+  var outbox = Outbox.new(@memory_bytes, holds_back: answers.are_doubtful())
+  var splitter = Splitter.new(@dialect), scratch = List<List<u8>>()
   loop {
-    // Nothing is carried over from one chunk to the next.
-    invariant out.is_empty()
-
     chunk = waiting.next()
     splitter.add(chunk)
     while splitter.next() {
-      // The prover can find this by itself, but takes a minute.
-      invariant out.size <= min(@memory_bytes, spool.piece_size)
-
-      record = splitter.record()
-      pass.admit(record, @skips_blanks)
-      routes = pass.picked
-      given = routes.map(route => answer_for(route, record, edit answers, edit parts))
-      added = @values_added_to(record, pass, edit answers)
-      stitch.put_record(edit out, record, routes, given, added) catch unwritable {
-        fail answers.refusal(unwritable.filter, unwritable.bad)
-      }
-
-      if out.size > min(@memory_bytes, spool.piece_size) { pass_on(edit out, edit held, publish) }
+      outbox.make_room(publish)
+      @put_answered(edit outbox.batch, splitter.record(), edit pass, edit answers, edit scratch)
     }
 
-    pass_on(edit out, edit held, publish)
+    outbox.pass_on(publish)
     if chunk is none { break }
   }
 
-  edit table = held else return
-  while table.next() is some(piece) {
-    allow_interruption()
-    publish(piece)
+  outbox.release(publish)
+}
+
+// Appends the table's next record, with its answers in place.
+// It runs for every record, and a table of tiny ones takes longer if it isn't inlined.
+inline fn Job.put_answered(
+  self,
+  edit out: List<u8>,
+  record: Record,
+  edit pass: Pass,
+  edit answers: Answers,
+  edit scratch: List<List<u8>>,
+) {
+  // Stitching changes only the fields that have routes, so a skipped blank comes out as it went in.
+  claim before stitch.put_record(_, stitched, routes, _, _) {
+    every route in routes { not (@skips_blanks and stitched.is_blank_at(route.field)) }
   }
+
+  pass.admit(record, @skips_blanks)
+  given = pass.picked.map(route => answer_for(route, record, edit answers, edit scratch))
+  added = @values_added_to(record, pass, edit answers)
+  stitch.put_record(edit out, record, pass.picked, given, added) catch unwritable {
+    fail answers.refusal(unwritable.filter, unwritable.bad)
+  }
+}
+
+// The answer's parts pass through `scratch`. Making a list for each would slow down every run.
+fn answer_for(
+  route: Route,
+  record: Record,
+  edit answers: Answers,
+  edit scratch: List<List<u8>>,
+) -> Answer {
+  // It's the filter's answer to this record's own value.
+  claim if succeeds {
+    Answers.answer_to.calls.size == 1
+      and any Answers.answer_to(_, filter, values, parts) returned line {
+        filter == route.filter
+          and values == [record.value_at(route.field)]
+          and result.line == line
+          and result.value == parts.last()
+      }
+  }
+
+  line = answers.answer_to(route.filter, [record.value(route.field)], edit scratch)
+  Answer { line, value: scratch.pop() else panic("a filter that overwrites gives one part") }
 }
 
 // Returns what the fields after the next record's own have to say.
@@ -225,26 +246,4 @@ fn Job.parts_for(self, lookup: Lookup, record: Record, edit answers: Answers) ->
   var parts = List<List<u8>>()
   _ = answers.answer_to(lookup.filter, lookup.values_in(record), edit parts)
   parts
-}
-
-// `parts` is only somewhere to put the answer, since making a list for each would slow down a run.
-fn answer_for(
-  route: Route,
-  record: Record,
-  edit answers: Answers,
-  edit parts: List<List<u8>>,
-) -> Answer {
-  line = answers.answer_to(route.filter, [record.value(route.field)], edit parts)
-  Answer { line, value: parts.pop() else panic("a filter that overwrites gives one part") }
-}
-
-// Empties `out` into the spool that holds the table back, or publishes it if there's none.
-fn pass_on(edit out: List<u8>, edit held: Spool?, publish: fn([u8]) fails io.Error) {
-  allow_interruption()
-  if edit held is some(table) { table.add(out) } else { publish(out) }
-  out.clear()
-}
-
-fn allow_interruption() {
-  if not tasks.yield_now() { fail Interrupted {} }
 }
