@@ -141,7 +141,7 @@ pub spec fn Exchange.has_answered(
       or @purpose.is_read_as(transcript.line_at(@output(), line), parts))
 }
 
-fn read_next(edit answers: Transcript, purpose: Purpose, edit parts: List<List<u8>>) {
+inline fn read_next(edit answers: Transcript, purpose: Purpose, edit parts: List<List<u8>>) {
   answers.next()
   if answers.line().is_empty() { panic("the answers were counted") }
   purpose.read(answers.line(), edit parts)

@@ -81,7 +81,8 @@ pub fn Pool.start(declared: [Declared], dialect: Dialect, memory_bytes: Size) ->
 }
 
 // Sends a filter these values, together on one line.
-pub fn Pool.ask(edit self, filter: Size, values: [List<u8>]) {
+// This and `answer_to` run for every value, and tiny ones take longer if they aren't inlined.
+pub inline fn Pool.ask(edit self, filter: Size, values: [List<u8>]) {
   claim @filters[filter].exchange.sent == (old @filters[filter].exchange).sent_after(values)
   claim are_others_untouched(filter, old @filters, @filters)
 
@@ -135,7 +136,7 @@ pub fn Pool.stop(edit self) {
 
 // Call this in the order of the calls of `Pool.ask`. It sets `parts` to the filter's answer, and
 // returns the number of its line.
-pub fn Answers.answer_to(
+pub inline fn Answers.answer_to(
   edit self,
   filter: Size,
   values: [List<u8>],

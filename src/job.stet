@@ -1,5 +1,7 @@
 // One run, in two passes. The first sends values to the filters while the table waits in a spool.
 // The second, which begins only when all the answers are counted, reads it back and stitches.
+//
+// What runs for every record is inline, since a table of tiny ones takes longer otherwise.
 import exec
 import io
 import ./fields { Dialect }
@@ -83,7 +85,7 @@ fn Job.ask_filters(
   pool.finish()
 }
 
-fn Job.ask_lookups(self, record: Record, pass: Pass, edit pool: Pool) {
+inline fn Job.ask_lookups(self, record: Record, pass: Pass, edit pool: Pool) {
   // Each filter is asked about this record's own values, unless it's the header or an empty line,
   // or they're skipped.
   claim if pass.role is :body and pass.layout is some(layout) {
@@ -126,7 +128,7 @@ fn Job.rebuild(
   // If an answer may yet be refused, the table is held back, so that half of it is never printed.
   // One that's like a byte-order mark needs no such care, since it's refused in the first record.
   var outbox = Outbox.new(@memory_bytes, holds_back: answers.are_doubtful())
-  var splitter = Splitter.new(@dialect), scratch = List<List<u8>>()
+  var splitter = Splitter.new(@dialect), scratch = Scratch {}
   loop {
     chunk = waiting.next()
     splitter.add(chunk)
@@ -142,15 +144,17 @@ fn Job.rebuild(
   outbox.release(publish)
 }
 
+// Lists that are filled again for each record, since making new ones would slow down every run.
+data Scratch { given: List<Answer> = [], parts: List<List<u8>> = [] }
+
 // Appends the table's next record, with its answers in place.
-// It runs for every record, and a table of tiny ones takes longer if it isn't inlined.
 inline fn Job.put_answered(
   self,
   edit out: List<u8>,
   record: Record,
   edit pass: Pass,
   edit answers: Answers,
-  edit scratch: List<List<u8>>,
+  edit scratch: Scratch,
 ) {
   // Stitching changes only the fields that have routes, so a skipped blank comes out as it went in.
   claim before stitch.put_record(_, stitched, routes, _, _) {
@@ -158,15 +162,18 @@ inline fn Job.put_answered(
   }
 
   pass.admit(record, @skips_blanks)
-  given = pass.picked.map(route => answer_for(route, record, edit answers, edit scratch))
+  scratch.given.clear()
+  for route in pass.picked {
+    scratch.given.push(answer_for(route, record, edit answers, edit scratch.parts))
+  }
+
   added = @values_added_to(record, pass, edit answers)
-  stitch.put_record(edit out, record, pass.picked, given, added) catch unwritable {
+  stitch.put_record(edit out, record, pass.picked, edit scratch.given, added) catch unwritable {
     fail answers.refusal(unwritable.filter, unwritable.bad)
   }
 }
 
-// The answer's parts pass through `scratch`. Making a list for each would slow down every run.
-fn answer_for(
+inline fn answer_for(
   route: Route,
   record: Record,
   edit answers: Answers,
@@ -188,7 +195,12 @@ fn answer_for(
 }
 
 // Returns what the fields after the next record's own have to say.
-fn Job.values_added_to(self, record: Record, pass: Pass, edit answers: Answers) -> List<List<u8>> {
+inline fn Job.values_added_to(
+  self,
+  record: Record,
+  pass: Pass,
+  edit answers: Answers,
+) -> List<List<u8>> {
   proved require pass.role is not :header
     or (pass.layout?.width else record.fields.size) == record.fields.size
 

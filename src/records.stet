@@ -191,7 +191,8 @@ pub fn Splitter.record(self) -> Record {
   Record { dialect: @dialect, bytes: @pending[@from..@to], fields: @spans, line: @line }
 }
 
-fn Splitter.leave_record(edit self) {
+// It's inline for the same reason as `next`.
+inline fn Splitter.leave_record(edit self) {
   @line += @pending[@from..@to].count(byte => byte == '\n')
   @from = @to
 }

@@ -16,14 +16,16 @@ pub data Change { span: Span, field: List<u8> }
 pub data Unwritable { filter: Size, bad: BadAnswer }
 
 // Appends the rebuilt record. There's one answer for each route, and a new field for each value in
-// `added`.
+// `added`. The answers' values are used up, but the caller keeps the list, to fill it again.
 pub fn put_record(
   edit out: List<u8>,
   record: Record,
   routes: [Route],
-  take answers: List<Answer>,
+  edit given: List<Answer>,
   added: [List<u8>],
 ) {
+  spec answers = old given
+
   proved require are_for(record, routes, answers)
   proved require added.is_empty() or not record.fields.is_empty()
 
@@ -49,24 +51,23 @@ pub fn put_record(
     out == old out + record.row().mark + record.row().ending
   }
 
-  changes = changes_for(record, routes, answers)
+  changes = changes_for(record, routes, edit given)
   splice(edit out, record.bytes, changes)
   if not added.is_empty() { add_fields(edit out, record, added) }
 
   // The spliced bytes spell a valid row, and a valid row reads back as itself.
-  proof changes_make_a_row(record, routes, old answers, changes)
+  proof changes_make_a_row(record, routes, old given, changes)
   proof new_fields_widen_a_row(
     record,
     changed_row(record, routes, changes),
     routes,
-    old answers,
+    old given,
     added,
   )
   spec changed = widened_row(record.dialect, changed_row(record, routes, changes), added)
   prove out == old out + changed.bytes(record.dialect)
   prove every rest: List<u8> {
-    if not vanishes(record, old answers, added)
-        and (rest.is_empty() or record.bytes.last() == '\n') {
+    if not vanishes(record, old given, added) and (rest.is_empty() or record.bytes.last() == '\n') {
       grammar.first_row(record.dialect, changed.bytes(record.dialect) + rest, record.line == 1)
         == changed
     }
@@ -75,7 +76,9 @@ pub fn put_record(
   }
 }
 
-fn changes_for(record: Record, routes: [Route], take answers: List<Answer>) -> List<Change> {
+fn changes_for(record: Record, routes: [Route], edit given: List<Answer>) -> List<Change> {
+  spec answers = old given
+
   proved require are_for(record, routes, answers)
 
   claim succeeds
@@ -89,11 +92,10 @@ fn changes_for(record: Record, routes: [Route], take answers: List<Answer>) -> L
 
   var changes = List<Change>()
   changes.reserve(routes.size)
-  for at, answer in take answers {
-    route = routes[at]
-    Answer { line, value } = take answer
+  for at, route in routes {
+    value = replace(edit given[at].value, [])
     field = spelling_for(record, route.field, value) catch flaw {
-      fail Unwritable { filter: route.filter, bad: BadAnswer { line, flaw } }
+      fail Unwritable { filter: route.filter, bad: BadAnswer { line: given[at].line, flaw } }
     }
 
     changes.push(Change { span: record.fields[route.field], field })

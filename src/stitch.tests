@@ -13,8 +13,14 @@ fn rebuilt(
   for chunk in [some(line.bytes), none] {
     splitter.add(chunk)
     while splitter.next() {
-      answers = routes.map(_ => Answer { line: 1, value: answer.bytes })
-      put_record(edit out, splitter.record(), routes, answers, added.map(value => copy value.bytes))
+      var answers = routes.map(_ => Answer { line: 1, value: answer.bytes })
+      put_record(
+        edit out,
+        splitter.record(),
+        routes,
+        edit answers,
+        added.map(value => copy value.bytes),
+      )
     }
   }
 
