@@ -4,18 +4,12 @@
 // the two. So a LastLook stands in front of the disk, and passes on every call but that rename.
 import io
 import system { Disk, Fs, OpenFile }
-import ./source
+import ./source { Original }
 
 // It watches nothing unless the table is a regular file and the output has a name.
 type LastLook { watch: Watch? = none }
 
-type Watch {
-  output: Path,
-  output_at_start: io.Stat?,
-  table_at_start: io.Stat,
-  // While the table is open, no new file can get its number and be taken for it.
-  table: io.File?,
-}
+type Watch { output: Path, output_at_start: io.Stat?, table: Original }
 
 // Like `io.save_or_print`, for a `fill` that reads `table`, or standard input if that's none. It
 // fails with `changed` in place of replacing a table that has changed since this call began.
@@ -34,25 +28,22 @@ fn LastLook.new(table: Path?, output: Path?) -> LastLook {
 
   // In this order, a file that takes the name of both in between is still known for the table.
   output_at_start = io.stat(name)
-  table_at_start = source.look_before_opening(table) else return LastLook {}
-  if table_at_start.kind != :file { return LastLook {} }
-
-  held: io.File? = if table is some(named) { io.open(named) } else { none }
-  LastLook { watch: Watch { output: name, output_at_start, table_at_start, table: held } }
+  original = Original.note(table) else return LastLook {}
+  LastLook { watch: Watch { output: name, output_at_start, table: original } }
 }
 
 // `now` is what the output's name leads to.
 fn Watch.may_replace(self, now: io.Stat?) -> Bool {
-  table = @table_at_start
-  if not (is_file(@output_at_start, table) or is_file(now, table)) { return true }
-  is_file(now, table) and source.is_unchanged(table, now)
+  table = @table.at_start
+  if not (is_same_file(@output_at_start, table) or is_same_file(now, table)) { return true }
+  is_same_file(now, table) and source.is_unchanged(table, now)
 }
 
-fn is_file(found: io.Stat?, file: io.Stat) -> Bool {
+fn is_same_file(found: io.Stat?, file: io.Stat) -> Bool {
   found is some(stat) and stat.is_same_file(file)
 }
 
-spec fn is_same(found: io.Stat?, file: io.Stat) -> Bool {
+spec fn has_identity_of(found: io.Stat?, file: io.Stat) -> Bool {
   found?.device == file.device and found?.inode == file.inode
 }
 
@@ -62,10 +53,12 @@ LastLook is Disk {
     // there, with the size and the time that it had at the start.
     claim before Disk.publish(_, _, _) {
       if @watch is some(watch) {
-        table = watch.table_at_start
+        table = watch.table.at_start
         last io.stat(watch.output) returned now
-          and if is_same(watch.output_at_start, table) or is_same(now, table) {
-            is_same(now, table) and now?.size == table.size and now?.modified == table.modified
+          and if has_identity_of(watch.output_at_start, table) or has_identity_of(now, table) {
+            has_identity_of(now, table)
+              and now?.size == table.size
+              and now?.modified == table.modified
           }
       }
     }
