@@ -2,11 +2,11 @@
 import cli
 import exec
 import io
-import settings
 import sockets
 import system
 import tasks
-import ./columns { BadColumn, ColumnName, ShortRecord }
+import ./arguments { Amount, ByteCount, Character, Columns, Delimiter, Names }
+import ./columns { BadColumn, ShortRecord }
 import ./fields { Dialect }
 import ./filters { Declared, FilterFailed, Interrupted, Pool }
 import ./job { Job }
@@ -20,16 +20,17 @@ import ./spool { Spool }
 
 // Sends chosen fields of a delimited table through filters, and stitches the answers back in.
 data Options {
-  file: cli.FileOrDash?,                // the table (default: standard input)
-  filters: List<(Columns, Text)>,       // send columns, such as 2 or 2,5, through a shell command
+  file: cli.FileOrDash?,  // the table (default: standard input)
+  filters: List<(Columns, Text)>,  // send columns, such as 2 or 2,5, through a shell command
   pure_filters: List<(Columns, Text)>,  // the same, but send each distinct value only once
-  adders: List<Adder>,                  // add new columns
-  skip_blank: Bool,                     // don't send values that are empty or only spaces and tabs
-  output: cli.FileOrDash?,              // where to publish the table
-  header: Bool,                         // leave the first record alone, and let it name the columns
-  delimiter: Delimiter = ",",           // one character, or "tab"
-  no_quotes: Bool,                      // treat " as an ordinary character
-  buffer: ByteCount = "4M",             // memory for each queue, beyond which it moves to $TMPDIR
+  adders: List<Adder>,  // add new columns
+  skip_blank: Bool,  // don't send values that are empty or only spaces and tabs
+  output: cli.FileOrDash?,  // where to publish the table
+  header: Bool,  // leave the first record alone, and let it name the columns
+  delimiter: Delimiter = Character(","),  // one character, or "tab"
+  no_quotes: Bool,  // treat " as an ordinary character
+  // memory for each queue, beyond which it moves to $TMPDIR
+  buffer: ByteCount = Amount("4M"),
 }
   where filters.size + pure_filters.size + adders.size > 0,
     "at least one --filter, --pure, --add or --add-pure is needed"
@@ -53,39 +54,11 @@ Adder is cli.Cli {
   add as "-a --add COLUMNS NAMES COMMAND", add_pure as "-A --add-pure COLUMNS NAMES COMMAND"
 }
 
-type Columns = Text
-  where parse_columns(it) is not none,
-    "has an empty name in COLUMNS (to choose a column with no heading, give its number)"
-
-type Names = Text where parse_columns(it) is not none, "has an empty name in NAMES"
-
-type Delimiter = Text
-  where parse_delimiter(it) is not none,
-    "has to be \"tab\", or one ASCII character other than a quote or a line break"
-
-type ByteCount = Text where parse_size(it) is not none, "has to be a size, such as 4096 or 64M"
-
-fn parse_columns(text: Str) -> List<ColumnName>? {
-  var names = List<ColumnName>()
-  for name in system.raw_name_bytes(text).split(',') { names.push(try ColumnName.of(name)) }
-  names
-}
-
-fn parse_delimiter(text: Str) -> fields.Delimiter? {
-  match text {
-    "tab" | `\t` => '\t'
-    else => if text.size == 1 { fields.Delimiter.of(text[0]) } else { none }
-  }
-}
-
-fn parse_size(text: Str) -> Size? { Size.of(try settings.SizeBase.binary.parse_size(text)) }
-
 fn job_for(options: Options) -> Job {
   var choices = List<Choice>(), declared = List<Declared>()
   for (given, is_pure) in [(options.filters, false), (options.pure_filters, true)] {
     for (columns, command) in given {
-      names = parse_columns(columns) else panic("its type checks it")
-      for column in names { choices.push(Choice { column, filter: declared.size }) }
+      for column in columns.list { choices.push(Choice { column, filter: declared.size }) }
       declared.push(Declared { command, is_pure })
     }
   }
@@ -93,23 +66,15 @@ fn job_for(options: Options) -> Job {
   var additions = List<Addition>()
   for adder in options.adders {
     (:add(columns, names, command) | :add_pure(columns, names, command)) = adder
-    addition = Addition {
-      columns: parse_columns(columns) else panic("its type checks it"),
-      names: parse_columns(names) else panic("its type checks it"),
-      filter: declared.size,
-    }
-
+    additions.push(Addition { columns: columns.list, names: names.list, filter: declared.size })
     declared.push(Declared {
       command,
       is_pure: adder is :add_pure(_, _, _),
-      purpose: :add(addition.columns.size, addition.names.size),
+      purpose: :add(columns.list.size, names.list.size),
     })
-
-    additions.push(addition)
   }
 
-  delimiter = parse_delimiter(options.delimiter) else panic("its type checks it")
-  dialect = Dialect { delimiter, has_quotes: not options.no_quotes }
+  dialect = Dialect { delimiter: options.delimiter.bytes[0], has_quotes: not options.no_quotes }
   layout.check_additions(additions, dialect, options.header)
   Job {
     dialect,
@@ -118,7 +83,7 @@ fn job_for(options: Options) -> Job {
     choices,
     additions,
     filters: declared,
-    memory_bytes: parse_size(options.buffer) else panic("its type checks it"),
+    memory_bytes: options.buffer.bytes,
   }
 }
 
