@@ -5,11 +5,11 @@ import ./escaping
 import ./fields { Dialect }
 import ./purpose { Purpose }
 
-pub table Flaw | message: Str {
-  bad_escape   | `has a backslash that isn't part of \\, \n, \r, \t or \0`
-  needs_quotes | "has the delimiter or a line break, which needs quotes"
-  like_a_mark  | "would begin the table with a byte-order mark, which needs quotes"
-  wrong_parts  | "has the wrong number of parts (it needs one for each name, with tabs between them)"
+pub table Flaw   | message: Str {
+  bad_escape     | `has a backslash that isn't part of \\, \n, \r, \t or \0`
+  needs_quotes   | "has the delimiter or a line break, which needs quotes"
+  like_utf8_mark | "would begin the table with a byte-order mark, which needs quotes"
+  wrong_parts    | "has the wrong number of parts (it needs one for each name, with tabs between them)"
 }
 
 // `line` is a line of the filter's output, counting from 1.

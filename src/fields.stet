@@ -1,6 +1,7 @@
 // How one field is spelled in a table: where it ends, what its value is, and how to write a value.
 
-pub const byte_order_mark: [u8] = [0xef, 0xbb, 0xbf]
+// UTF-8's byte-order mark.
+pub const utf8_mark: [u8] = [0xef, 0xbb, 0xbf]
 
 pub type Delimiter = u8 where it < 0x80 and it != '\n' and it != '\r' and it != '"'
 pub data Dialect { delimiter: Delimiter = ',', has_quotes: Bool = true }

@@ -1,8 +1,9 @@
 // What a table means, for claims to refer to. It has a plain reader that sees the whole table at
 // once, and the rules that a row has to keep for that reader to find it again. None of it is run.
-import ./fields { Dialect, byte_order_mark }
+import ./fields { Dialect, utf8_mark }
 
-// One record or empty line. Its fields are as they're spelled, with any quotes.
+// One record or empty line. Its fields are as they're spelled, with any quotes. `mark` is UTF-8's
+// byte-order mark, if the row has one.
 pub spec data Row { mark: List<u8>, fields: List<List<u8>>, ending: List<u8> }
 
 pub spec fn Row.bytes(self, dialect: Dialect) -> [u8] { @mark + joined(dialect, @fields) + @ending }
@@ -15,10 +16,10 @@ pub spec fn joined(dialect: Dialect, spelled: [List<u8>]) -> [u8] {
 
 // The row that `text` begins with. `is_first` says that this is the start of the table.
 pub spec fn first_row(dialect: Dialect, text: [u8], is_first: Bool) -> Row {
-  start = if is_first and begins_with_mark(text) { byte_order_mark.size } else { 0 }
+  start = if is_first and begins_with_utf8_mark(text) { utf8_mark.size } else { 0 }
   line = text[start..]
-  is_blank = line.is_empty() or not first_ending(line).is_empty()
-  spelled: [List<u8>] = if is_blank { [] } else { first_fields(dialect, line) }
+  is_empty_line = line.is_empty() or not first_ending(line).is_empty()
+  spelled: [List<u8>] = if is_empty_line { [] } else { first_fields(dialect, line) }
   after = line.slice(joined(dialect, spelled).size, line.size) else []
   Row { mark: text[..start], fields: spelled, ending: first_ending(after) }
 }
@@ -36,7 +37,7 @@ spec fn first_ending(text: [u8]) -> [u8] {
   if text.get(0) == '\r' and text.get(1) == '\n' { ['\r', '\n'] } else { [] }
 }
 
-pub spec fn begins_with_mark(text: [u8]) -> Bool {
+pub spec fn begins_with_utf8_mark(text: [u8]) -> Bool {
   text.size >= 3 and text[0] == 0xef and text[1] == 0xbb and text[2] == 0xbf
 }
 
@@ -46,9 +47,9 @@ pub spec fn is_utf16(text: [u8]) -> Bool {
     and ((text[0] == 0xff and text[1] == 0xfe) or (text[0] == 0xfe and text[1] == 0xff))
 }
 
-// Whether the start of a table has nothing but empty lines, after any byte-order mark.
+// Whether the start of a table has nothing but empty lines, after any UTF-8 byte-order mark.
 pub spec fn has_no_record(text: [u8]) -> Bool {
-  start = if begins_with_mark(text) { byte_order_mark.size } else { 0 }
+  start = if begins_with_utf8_mark(text) { utf8_mark.size } else { 0 }
   every at in start..text.size {
     text[at] == '\n' or (text[at] == '\r' and text.get(at + 1) == '\n')
   }
@@ -64,9 +65,9 @@ pub spec fn Row.is_unended_with_cr(self, dialect: Dialect) -> Bool {
 // Whether the row can stand in a table, at its start if `is_first`.
 pub spec fn Row.is_valid(self, dialect: Dialect, is_first: Bool) -> Bool {
   has_right_mark = if @mark.is_empty() {
-    not (is_first and @fields.size > 0 and begins_with_mark(@fields[0]))
+    not (is_first and @fields.size > 0 and begins_with_utf8_mark(@fields[0]))
   } else {
-    is_first and @mark.size == 3 and begins_with_mark(@mark)
+    is_first and @mark.size == 3 and begins_with_utf8_mark(@mark)
   }
 
   has_right_mark
@@ -100,10 +101,10 @@ pub proof fn a_row_reads_back(dialect: Dialect, row: Row, is_first: Bool, rest: 
     prove line == row.fields[0] + after
     fields.a_field_is_found(dialect, row.fields[0], after)
     prove not line.is_empty() and first_ending(line).is_empty()
-    prove if begins_with_mark(line) { begins_with_mark(row.fields[0]) }
+    prove if begins_with_utf8_mark(line) { begins_with_utf8_mark(row.fields[0]) }
   }
 
-  prove (is_first and begins_with_mark(text)) == (row.mark.size == 3)
+  prove (is_first and begins_with_utf8_mark(text)) == (row.mark.size == 3)
   prove text[row.mark.size..] == line and text[..row.mark.size] == row.mark
   prove line[joined(dialect, row.fields).size..] == row.ending + rest
   prove first_ending(row.ending + rest) == row.ending

@@ -126,7 +126,7 @@ fn Job.rebuild(
   }
 
   // If an answer may yet be refused, the table is held back, so that half of it is never printed.
-  // One that's like a byte-order mark needs no such care, since it's refused in the first record.
+  // One that's like UTF-8's mark needs no such care, since it's refused in the first record.
   var outbox = Outbox.new(@memory_bytes, holds_back: answers.are_doubtful())
   var splitter = Splitter.new(@dialect), scratch = Scratch {}
   loop {

@@ -1,5 +1,5 @@
 // Cuts a table into records, as it arrives in chunks that can end anywhere.
-import ./fields { Dialect, byte_order_mark }
+import ./fields { Dialect, utf8_mark }
 import ./grammar { Row }
 
 // An unfinished record is scanned again with each chunk, until it's this long. After that it has to
@@ -156,7 +156,7 @@ pub inline fn Splitter.next(edit self) -> Bool {
     fail Malformed { line: 1, damage: :utf16 }
   }
 
-  start = if @line == 1 and rest.starts_with(byte_order_mark) { byte_order_mark.size } else { 0 }
+  start = if @line == 1 and rest.starts_with(utf8_mark) { utf8_mark.size } else { 0 }
   scanned = scan(@dialect, rest, start, @has_ended, edit @spans) catch damage {
     fail Malformed { line: @line, damage }
   }
@@ -292,17 +292,17 @@ spec fn is_ended(bytes: [u8], start: Int, spans: [Span]) -> Bool {
       or (end + 2 == bytes.size and bytes.get(end) == '\r' and bytes.get(end + 1) == '\n'))
 }
 
-spec fn mark_size(bytes: [u8], is_first: Bool) -> Int {
-  if is_first and grammar.begins_with_mark(bytes) { 3 } else { 0 }
+spec fn utf8_mark_size(bytes: [u8], is_first: Bool) -> Int {
+  if is_first and grammar.begins_with_utf8_mark(bytes) { 3 } else { 0 }
 }
 
 spec fn is_record(dialect: Dialect, bytes: [u8], spans: [Span], is_first: Bool) -> Bool {
-  start = mark_size(bytes, is_first)
+  start = utf8_mark_size(bytes, is_first)
   are_fields(dialect, bytes, start, spans) and is_ended(bytes, start, spans)
 }
 
 spec fn row_of(bytes: [u8], spans: [Span], is_first: Bool) -> Row {
-  start = mark_size(bytes, is_first)
+  start = utf8_mark_size(bytes, is_first)
   Row {
     mark: bytes[..start],
     fields: spans.map(span => bytes.slice(span.from, span.to) else []),

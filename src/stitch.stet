@@ -2,7 +2,7 @@
 part proofs/stitch
 
 import ./checker { BadAnswer, Flaw }
-import ./fields { Dialect, byte_order_mark }
+import ./fields { Dialect, utf8_mark }
 import ./grammar { Row }
 import ./records { Record, Span }
 import ./selection { Route }
@@ -120,13 +120,13 @@ fn spelling_for(record: Record, index: Size, take answer: List<u8>) -> List<u8> 
   if not dialect.can_hold(answer) { fail Flaw.needs_quotes }
 
   // At the very start of the table, these bytes wouldn't be read as part of a bare field.
-  is_like_a_mark =
-    record.line == 1 and record.fields[index].from == 0 and answer.starts_with(byte_order_mark)
-  if is_like_a_mark and not dialect.has_quotes { fail Flaw.like_a_mark }
+  is_like_utf8_mark =
+    record.line == 1 and record.fields[index].from == 0 and answer.starts_with(utf8_mark)
+  if is_like_utf8_mark and not dialect.has_quotes { fail Flaw.like_utf8_mark }
 
   // With no quotes, a record's only field could turn into an empty line, which isn't a record.
   would_vanish = record.fields.size == 1 and answer.is_empty()
-  dialect.field_for(answer, is_quoted or is_like_a_mark or would_vanish)
+  dialect.field_for(answer, is_quoted or is_like_utf8_mark or would_vanish)
 }
 
 fn splice(edit out: List<u8>, bytes: [u8], changes: [Change]) {
@@ -220,7 +220,7 @@ spec fn can_take(record: Record, index: Int, answer: [u8]) -> Bool {
     or not (answer.has(record.dialect.delimiter)
       or answer.has('\n')
       or answer.last() == '\r'
-      or (begins_table(record, index) and grammar.begins_with_mark(answer)))
+      or (begins_table(record, index) and grammar.begins_with_utf8_mark(answer)))
 }
 
 // Without quotes, an empty answer for a record's only field leaves an empty line.
@@ -265,7 +265,7 @@ spec fn is_spelling_for(record: Record, index: Int, answer: [u8], field: [u8]) -
   record.dialect.is_field(field)
     and record.dialect.meaning(field) == answer
     and field.last() != '\r'
-    and not (begins_table(record, index) and grammar.begins_with_mark(field))
+    and not (begins_table(record, index) and grammar.begins_with_utf8_mark(field))
     and not (record.dialect.has_quotes and record.fields.size == 1 and field.is_empty())
 }
 
