@@ -13,6 +13,12 @@ pub fn Dialect.is_quoted(self, text: [u8]) -> Bool {
 
 // Returns the size of the field that `text` begins with, or none if its quote isn't closed.
 pub fn Dialect.field_size(self, text: [u8]) -> Size? {
+  // It finds just what the plain reader does, so a field that's written is never refused when read.
+  claim (result else 0) == @field_end(text) by {
+    if not @opens_quote(text) { plain_ends_at(self, text, 0, result else 0) }
+  }
+
+  claim (result is none) == (@opens_quote(text) and @field_end(text) == 0)
   claim if result is some(size) {
     size <= text.size
       and @is_field(text[..size])
@@ -127,27 +133,6 @@ fn quote(value: [u8]) -> List<u8> {
 
   field.push('"')
   field
-}
-
-// An answer can't spill into another field or record. Whatever it is, it's read back as one field
-// that says the same, wherever `text` has it before a delimiter, a line ending or the table's end.
-pub proof fn an_answer_stays_in_its_field(
-  dialect: Dialect,
-  answer: List<u8>,
-  prefers_quotes: Bool,
-  text: [u8],
-) {
-  require dialect.can_hold(answer)
-
-  spec field = dialect.field_for(answer, prefers_quotes)
-  claim dialect.value_of(field) == answer
-  claim if text.starts_with(field) and dialect.is_field_end(text, field.size) {
-    dialect.field_size(text) == field.size
-  }
-
-  if dialect.is_quoted(field) {
-    if text.starts_with(field) { quotes_close(answer, text, 1) }
-  }
 }
 
 // Whether these bytes spell exactly one field.

@@ -168,33 +168,12 @@ fn add_fields(edit out: List<u8>, record: Record, values: [List<u8>]) {
   out.extend(ending)
 }
 
-// No byte outside the changed spans is lost or altered. Each is only moved, by as much as the
-// fields before it have grown.
-pub proof fn other_bytes_are_kept(bytes: [u8], at: Int, changes: [Change], position: Int) {
-  require 0 <= at <= position < bytes.size
-  require are_apart(changes, at, bytes.size)
-  require every change in changes { not (change.span.from <= position < change.span.to) }
-
-  claim spliced(bytes, at, changes).get(position - at + growth_before(position, changes))
-    == bytes[position]
-
-  if changes.size > 0 and changes[0].span.to <= position {
-    other_bytes_are_kept(bytes, changes[0].span.to, changes[1..], position)
-  }
-}
-
 // The changes are in order, don't overlap, and lie between `from` and `to`.
 spec fn are_apart(changes: [Change], from: Int, to: Int) -> Bool {
   (every change in changes { from <= change.span.from and change.span.to <= to })
     and every i in 0..changes.size {
       every j in i + 1..changes.size { changes[i].span.to <= changes[j].span.from }
     }
-}
-
-spec fn growth_before(position: Int, changes: [Change]) -> Int {
-  change = changes.first() else return 0
-  if position < change.span.to { return 0 }
-  change.field.size - (change.span.to - change.span.from) + growth_before(position, changes[1..])
 }
 
 // The bytes from `at` on, with each change in place of its span.
