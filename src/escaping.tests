@@ -1,3 +1,5 @@
+import ./helpers { bytes_of }
+
 fn line_with_parts(values: [List<u8>]) -> List<u8> {
   var line = List<u8>()
   write_line(edit line, values)
@@ -29,12 +31,10 @@ test "any value makes one line, which reads back the same" (value: List<u8>) {
   expect read_line(line) == value
 }
 
-fn parts_of(texts: [Str]) -> List<List<u8>> { texts.map(text => copy text.bytes) }
-
 test "a tab inside a part is escaped, and one between parts isn't" {
-  expect line_with_parts(parts_of(["a\tb", "", "c\n"])) == "a\\tb\t\tc\\n\n".bytes
+  expect line_with_parts(bytes_of(["a\tb", "", "c\n"])) == "a\\tb\t\tc\\n\n".bytes
   expect read_parts(each("a\\tb\t\tc", "a\\Tb\t\tc\n", "a\\tb\t\tc\r\n"), 3)
-    == parts_of(["a\tb", "", "c"])
+    == bytes_of(["a\tb", "", "c"])
 }
 
 test "an empty line has any number of empty parts" {

@@ -1,9 +1,6 @@
-import clock { FakeRandom }
-import system { FakeDisk, FakeEnv }
+import ./helpers { bytes_of }
 
-with Fs, Disk, FileInfo, FileControl = FakeDisk.new(),
-  Env = FakeEnv { vars: Map.of_pairs([("TMPDIR", ".")]), arguments: [] },
-  Random = FakeRandom.new()
+with spool
 
 fn Exchange.all_input(edit self) -> List<u8> {
   var input = List<u8>()
@@ -48,8 +45,6 @@ test "a byte-order mark in an answer is data, and the last answer needs no line 
   expect exchange.parts_for(bytes_of(["a"])) == bytes_of(["\u{feff}"])
   expect exchange.parts_for(bytes_of(["a"])) == bytes_of(["\u{feff}"])
 }
-
-fn bytes_of(texts: [Str]) -> List<List<u8>> { texts.map(text => copy text.bytes) }
 
 test "a filter that adds columns and echoes its input gives each record's values back" (
   records: List<[List<u8>; 2]>,

@@ -1,6 +1,5 @@
-import clock { FakeRandom }
 import exec { FakeExec, FakeStreams, Script, Scripts }
-import system { FakeDisk, FakeEnv }
+import ./spool
 
 fn shell() -> FakeExec {
   var fake = FakeExec.new()
@@ -19,11 +18,8 @@ fn shell() -> FakeExec {
   fake
 }
 
-with Exec, Scripts = shell(),
-  Net = FakeStreams.new(),
-  Fs, Disk, FileInfo, FileControl = FakeDisk.new(),
-  Env = FakeEnv { vars: Map.of_pairs([("TMPDIR", ".")]), arguments: [] },
-  Random = FakeRandom.new()
+with spool
+with Exec, Scripts = shell(), Net = FakeStreams.new()
 
 // Starts the filters, and asks each of them these values.
 fn pool_of(commands: [Text], values: [Str] = ["a", "b"]) -> Pool {

@@ -1,12 +1,7 @@
-import clock { FakeRandom }
 import exec { FakeExec, FakeStreams, Script, Scripts }
-import system { FakeDisk, FakeEnv }
 
-with Exec, Scripts = FakeExec.new(),
-  Net = FakeStreams.new(),
-  Fs, Disk, FileInfo, FileControl = FakeDisk.new(),
-  Env = FakeEnv { vars: Map.of_pairs([("TMPDIR", ".")]), arguments: [] },
-  Random = FakeRandom.new()
+with spool
+with Exec, Scripts = FakeExec.new(), Net = FakeStreams.new()
 
 // Sends the table's first column to a filter that prints `output`. Returns the pieces that are
 // published, each of which was in memory all at once.

@@ -1,9 +1,4 @@
-import clock { FakeRandom }
-import system { FakeDisk, FakeEnv }
-
-with Fs, Disk, FileInfo, FileControl = FakeDisk.new(),
-  Env = FakeEnv { vars: Map.of_pairs([("TMPDIR", ".")]), arguments: [] },
-  Random = FakeRandom.new()
+with spool
 
 test "every record is published once and in order, and none early if they're held back" (
   records: List<List<u8>>,

@@ -1,16 +1,6 @@
-import clock { FakeRandom }
-import system { FakeDisk, FakeEnv }
 import tasks
 
-fn disk() -> FakeDisk {
-  var fake = FakeDisk.new()
-  fake.files["scratch/other"] = []
-  fake
-}
-
-with Fs, Disk, FileInfo, FileControl = disk(),
-  Env = FakeEnv { vars: Map.of_pairs([("TMPDIR", "scratch")]), arguments: [] },
-  Random = FakeRandom.new()
+with spool
 
 fn Spool.drain(edit self) -> List<u8> {
   var all = List<u8>()

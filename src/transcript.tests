@@ -1,9 +1,4 @@
-import clock { FakeRandom }
-import system { FakeDisk, FakeEnv }
-
-with Fs, Disk, FileInfo, FileControl = FakeDisk.new(),
-  Env = FakeEnv { vars: Map.of_pairs([("TMPDIR", ".")]), arguments: [] },
-  Random = FakeRandom.new()
+with spool
 
 test "lines come back whole, even if they take several reads of the file" {
   lines = ["a\r\n", "\n", "{"x".repeat(600_000)}\n", "b\n", "last"]
