@@ -1,71 +1,38 @@
-// These tests run the real main on a simulated machine, where `shell` stands in for /bin/sh.
-import sim
-import unix
+// Examples of the whole program. They run the real main on a simulated machine, and so do the other
+// tests in whole/, which share the helpers below:
+// - whole/shell.tests stands in for /bin/sh, and has the filters that all of them use.
+// - whole/model.tests compares the program with a simple model, on generated tables.
+// - whole/changes.tests changes the table during a run.
+// - whole/faults.tests adds signals, crashes and failing disks.
 import server/scenarios {
-  CommandResult, main_host, read_file, read_file_bytes, run_command, start_command, write_file,
+  CommandResult, main_host, read_file, read_file_bytes, run_command, write_file,
 }
-
-// The filters that the tests use. All but `cat` read everything before they answer.
-fn shell() -> u8 {
-  [_, command] = Env.args() else panic("the arguments are -c and a command")
-  if command == "cat" {
-    while io.read_stdin_chunk() is some(chunk) { io.write_stdout(chunk) }
-    return 0
-  }
-
-  lines = io.read_stdin().split_inclusive('\n').map(line => copy line)
-  if command == "slow-upper" { _ = tasks.sleep(1h) }
-  answers = match "{command}" {
-    name if Reply.from_name(name) is some(reply) => lines.map(_ => concat([reply.line, "\n"]))
-    "upper" | "slow-upper" | "upper-and-fail" => lines.map(line => line.upper_ascii())
-    "number" => List.filled_by(lines.size, index => concat(["{index + 1}:", lines[index]]))
-    "count" => List.filled_by(lines.size, index => concat(["{index + 1}\n"]))
-    "place" => List.filled_by(lines.size, index => {
-      (city, street) = lines[index].trim_end().cut('\t')
-      concat(["{index + 1}\t", street else panic("there are two parts"), "/", city, "\n"])
-    })
-    "date" => lines.map(line => match line.trim().utf8_lossy() {
-      "6 Jan 2027" => copy "2027-01-06\n".bytes
-      "9 Feb 2026" => copy "2026-02-09\n".bytes
-      else => copy "today\n".bytes
-    })
-    "length" => lines.map(line => concat(["{line.size - 1}\n"]))
-    "exclaim" => lines.map(line => line.replace("\n", "\t!\n"))
-    "prefix-n" => lines.map(line => concat(["n", line]))
-    "utf16" => lines.map(_ => concat([[0xff, 0xfe], "a\n"]))
-    "backward" => lines.reversed()
-    "unknown" => lines.map(line => if line.starts_with("none") { copy "\n".bytes } else { line })
-    "join-oak" => lines.map(line => line.replace("Oak Rd\t", "Oak Rd "))
-    "tab-after-c" => lines.map(line => line.replace("c", `c\t`))
-    "drop" => copy lines[1..]
-    "add" => lines + [copy "extra".bytes]
-    "mark" => lines.map(line => concat(["\u{feff}", line]))
-    "carriage" => lines.map(line => line.replace("!", `\r`))
-    "backslash" => lines.map(_ => copy "\\\n".bytes)
-    else => panic("there's no such filter")
-  }
-
-  io.write_stdout(answers.join([]))
-  if command == "upper-and-fail" { 7 } else { 0 }
-}
+import ./whole/shell
 
 const people = "name,city\nann,\"rome, it\"\nbob,oslo\n"
 
-fn with_tool(scene: fn()) {
+pub fn with_tool(scene: fn()) {
   scenarios.run(
     main,
     autostart: false,
     settings: ["TMPDIR=."],
     files: [("people", people), ("out", "old")],
-    other_programs: _ => shell() catch _ { 1 },
+    other_programs: _ => shell.run() catch _ { 1 },
     scene,
   )
 }
 
-fn printed(table: Str) -> CommandResult { CommandResult { stdout: table } }
+pub fn printed(table: Str) -> CommandResult { CommandResult { stdout: table } }
 
-fn refused(exit_code: Int, message: Str) -> CommandResult {
+pub fn refused(exit_code: Int, message: Str) -> CommandResult {
   CommandResult { exit_code, stderr: "pipefield: {message}\n" }
+}
+
+pub const refused_as_utf16 =
+  refused(2, "line 1: the table is UTF-16 (convert it to UTF-8 first, as iconv can)")
+
+pub fn file_names() -> List<Text> {
+  main_host().run_function(() => io.list_names(".") catch e { panic("can't list the files: {e}") })
 }
 
 test "each column goes through its own filter" with scenarios {
@@ -177,9 +144,6 @@ test "in any other table, a carriage return by itself is data" with scenarios {
     expect run_command("--no-quotes -f 1 carriage", "a!b") == printed("a\rb")
   })
 }
-
-const refused_as_utf16 =
-  refused(2, "line 1: the table is UTF-16 (convert it to UTF-8 first, as iconv can)")
 
 test "a table in UTF-16 is refused" with scenarios {
   with_tool(() => {
@@ -595,554 +559,5 @@ test "a header gains its names even if the headings that are read are blank" wit
   with_tool(() => {
     expect run_command("-H --skip-blank -a 1 x count", indexed)
       == printed(",city,x\n0,Leeds,1\n1,York,2\n")
-  })
-}
-
-fn file_names() -> List<Text> {
-  main_host().run_function(() => io.list_names(".") catch e { panic("can't list the files: {e}") })
-}
-
-test "a signal ends the run, and leaves the old output and nothing else" with scenarios {
-  (signal, exit_code) =
-    each((unix.SignalKind.hup, 129), (:int, 130), (:quit, 131), (:term, 143), (:xcpu, 152))
-  with_tool(() => {
-    names_before = file_names()
-    process = start_command("-f 1 upper -o out")
-    process.type_text("a\n")
-    expect process.wait_for_exit(1m) is none
-    process.signal(signal)
-    expect process.wait_for_exit(1m) == exit_code
-    expect process.stderr() == ""
-    expect read_file("out") == "old"
-    expect file_names() == names_before
-  })
-}
-
-test "whatever fails, the output file is the old one or the whole new table" with scenarios {
-  with_tool(() => {
-    scenarios.check_all_or_nothing("people -f 1 upper -p 2 cat --buffer 4 -o out", reads: [
-      "out -f 1 cat",
-    ])
-  })
-}
-
-// What another program may do to the table. `cut` leaves its last record without a second field.
-type Change = overwrite | append | cut | empty | touch | move_onto
-
-fn Change.applied_to(self, table: Str) -> Text {
-  match self {
-    :overwrite | :move_onto => table.replace("a", "b").replace("A", "c")
-    :append => "{table}9,z\n"
-    :cut => table.first_bytes(table.size - 3)
-    :empty => ""
-    :touch => table
-  }
-}
-
-fn Change.make(self, name: Path) {
-  main_host().run_function(() => @make_here(name) catch e { panic("can't change the table: {e}") })
-}
-
-fn Change.make_here(self, name: Path) {
-  changed = @applied_to(io.read_text(name))
-  if self == :move_onto { return io.save(name, changed) }
-  file = io.open_to_write(name)
-  file.write_at(0, changed)
-  file.resize(changed.size)
-}
-
-// Runs the command, and calls `meanwhile` just before its nth file operation. Returns none if it
-// doesn't have that many.
-fn run_disturbed(arguments: Str, operation: Int, meanwhile: concurrent fn()) -> CommandResult? {
-  scenarios.wait(1s)  // Within one tick of the disk's clock, a change would keep the file's time.
-  (outcome, was_called) =
-    sim.pause_at_file_operation(operation, 1m, () => run_command(arguments), _ => meanwhile())
-  if was_called is none { none } else { outcome }
-}
-
-fn refused_as_changed(name: Str) -> CommandResult {
-  refused(3, "{name}: it has changed since it was read")
-}
-
-test "whenever a table changes, it's read whole before that, or whole after it, or refused"
-    with scenarios {
-  change = each(Change.all)
-  table = "{"a".repeat(97)},a\n".repeat(150)  // This takes several reads.
-  with_tool(() => {
-    var endings = List<Text>(), operation = 1
-    loop {
-      write_file("t", table)
-      write_file("out", "old")
-      outcome = run_disturbed("t -f 2 cat -o out", operation, () => change.make("t")) else break
-      if outcome == printed("") {
-        expect read_file("out") == table or read_file("out") == change.applied_to(table)
-        endings.push(if read_file("out") == table { "whole" } else { "changed first" })
-      } else if outcome == refused(2, "line 150: the record has 1 field, but column 2 is chosen") {
-        endings.push("changed first")
-      } else {
-        expect outcome == refused_as_changed("t") and read_file("out") == "old"
-        endings.push("refused")
-      }
-
-      operation += 1
-    }
-
-    endings.dedup()
-    expect endings.join(", ") == match change {
-      :move_onto => "changed first, whole"
-      :touch => "whole, refused, whole"
-      else => "changed first, refused, whole"
-    }
-  })
-}
-
-test "whenever a table changes, publishing onto it wipes that out only at the very rename"
-    with scenarios {
-  change = each(Change.append, :overwrite, :move_onto)
-  (table, changed) = ("1,a\n", change.applied_to("1,a\n"))
-  with_tool(() => {
-    write_file("t", table)
-    names_before = file_names()
-    var endings = List<Text>(), operation = 1
-    loop {
-      write_file("t", table)
-      outcome = run_disturbed("t -f 2 upper -o t", operation, () => change.make("t")) else break
-      found = read_file("t") else panic("the table is gone")
-      if outcome != printed("") {
-        expect outcome == refused_as_changed("t") and found == changed
-        endings.push("refused")
-      } else if found == changed.upper_ascii() {
-        endings.push("changed first")
-      } else {
-        endings.push(if found == table.upper_ascii() { "wiped out" } else { "changed later" })
-      }
-
-      expect file_names() == names_before
-      operation += 1
-    }
-
-    // No look can see a change that comes after it, but nothing slow may stand between the two.
-    expect endings.count(ending => ending == "wiped out") <= 1
-    endings.dedup()
-    expect endings.join(", ") == "changed first, refused, wiped out, changed later"
-  })
-}
-
-test "of two runs that replace the same table at once, neither loses the other's work"
-    with scenarios {
-  with_tool(() => {
-    write_file("t", "a,b\n")
-    slow = start_command("t -f 1 slow-upper -o t")
-    expect slow.wait_for_exit(1m) is none
-    expect run_command("t -f 2 upper -o t") == printed("")
-    expect slow.wait_for_exit(2h) == 3 and slow.stderr() == refused_as_changed("t").stderr
-    expect read_file("t") == "a,B\n"
-  })
-}
-
-// A model of the whole program. It builds the input and the output from cells, and parses nothing.
-// In a cell, | stands for the delimiter, and ~ for one that isn't in use.
-table Cell | spelling: Str   | value: Str  | unquoted: Str {
-  empty    | ""              | ""          | ""
-  word     | "a"             | "a"         | "a"
-  quoted   | "\"a\""         | "a"         | "\"a\""
-  hollow   | "\"\""          | ""          | "\"\""
-  space    | " "             | " "         | " "
-  unused   | "~"             | "~"         | "~"
-  padded   | "\" \t\""       | " \t"       | "\" \""
-  inches   | "5\""           | "5\""       | "5\""
-  awkward  | "\"|\"\"\r\n\"" | "|\"\r\n"   | "\"open"
-  slash    | "\\n\0~"        | "\\n\0~"    | "\\n\0~"
-  carriage | "a\r"           | "a\r"       | "a\r"
-  marked   | "\u{feff}a"     | "\u{feff}a" | "\u{feff}a"
-}
-
-// A filter with one of these names gives the same answer to everything.
-table Reply  | line: Str   | value: Str {
-  nothing    | ""          | ""
-  letter     | "a"         | "a"
-  quote      | "\"a"       | "\"a"
-  comma      | "a,b"       | "a,b"
-  line_feed  | `a\nb`      | "a\nb"
-  return_key | `a\r`       | "a\r"
-  two_parts  | "a\tb"      | "a\tb"
-  marker     | "\u{feff}a" | "\u{feff}a"
-}
-
-table Separator | option: Str | text: Str | unused: Str {
-  comma         | ""          | ","       | "\t"
-  semicolon     | "-d ';'"    | ";"       | ","
-  tab           | "-d tab"    | "\t"      | ","
-}
-
-table Ending | text: Str {
-  unix       | "\n"
-  windows    | "\r\n"
-  gap        | "\n\n"
-}
-
-// What happens to a column. The columns of one kind share a filter.
-type Treatment = echo | number | number_once | reply | keep
-
-type Treatments = List<Treatment> where 1 <= it.size <= 3
-type Width = Int where 1 <= it <= 4
-type Row { cells: [Cell; 4], width: Width, ending: Ending }
-
-// A filter that adds columns. It numbers its lines, and so has a name for each column that it
-// reads, unless it gives one reply to everything, for one name or two.
-type Extension { columns: Indexes, is_pure: Bool, reply: Reply?, has_two_names: Bool }
-
-type Index = Int where 0 <= it <= 2
-type Indexes = List<Index> where 1 <= it.size <= 3
-type Extensions = List<Extension> where it.size <= 3
-
-type Trial {
-  separator: Separator,
-  has_quotes: Bool,
-  has_mark: Bool,
-  first_line_is_empty: Bool,
-  has_header: Bool,
-  skips_blanks: Bool,
-  rows: List<Row>,
-  short_row: u8,  // Any other row is widened to have the chosen columns.
-  has_last_ending: Bool,
-  treatments: Treatments,
-  reply: Reply,
-  extensions: Extensions,
-  long_row: u8,  // If there are extensions, any other row is cut down to the first's width.
-}
-
-// A field as it's written, and what it says.
-data Written { spelling: Text, value: Text }
-data Line { fields: List<Written>, ending: Text }
-
-type Refusal = carriage_return | short_record | long_record | unwritable | wrong_parts
-
-fn Trial.arguments(self) -> Text {
-  var arguments = "{@separator.option}"
-  if not @has_quotes { arguments.add(" --no-quotes") }
-  if @has_header { arguments.add(" -H") }
-  if @skips_blanks { arguments.add(" --skip-blank") }
-  for (treatment, option, command) in [
-    (Treatment.echo, "-f", "cat"),
-    (:number, "-f", "number"),
-    (:number_once, "-p", "number"),
-    (Treatment.reply, "-f", @reply.name),
-  ] {
-    columns = [2, 0, 1].filter(at => @treatments.get(at) == treatment)
-    if columns.size > 0 { arguments.add(" {option} {@list_of(columns)} {command}") }
-  }
-
-  for index, extension in @extensions {
-    option = if extension.is_pure { "-A" } else { "-a" }
-    columns = @list_of(extension.columns.map(at => Int(at)))
-    command = extension.reply?.name else "number"
-    arguments.add(" {option} {columns} {extension.names(index).join(",")} {command}")
-  }
-
-  arguments
-}
-
-fn Trial.list_of(self, columns: [Int]) -> Text {
-  columns.map(at => if @has_header { "{["x", "2", "z"][at]}" } else { "{at + 1}" }).join(",")
-}
-
-fn Extension.names(self, index: Int) -> List<Text> {
-  count = if @reply is none { @columns.size } else if @has_two_names { 2 } else { 1 }
-  List.filled_by(count, at => "new{index}.{at}")
-}
-
-fn Trial.needed_width(self) -> Int {
-  var last: Int = @treatments.find_last_where(treatment => treatment != :keep) else -1
-  for extension in @extensions {
-    for at in extension.columns { last = max(last, at) }
-  }
-
-  last + 1
-}
-
-fn Trial.filled(self, text: Str) -> Text {
-  text.replace("|", @separator.text).replace("~", @separator.unused)
-}
-
-fn Trial.lines(self) -> List<Line> {
-  var lines = List<Line>()
-  for index, row in @rows {
-    var width = if index == @short_row { row.width } else { max(row.width, @needed_width()) }
-    if @extensions.size > 0 and index != @long_row {
-      width = min(width, @width_of(lines) else width)
-    }
-
-    var fields = row.cells[..width].map(cell => Written {
-      spelling: @filled(if @has_quotes { cell.spelling } else { cell.unquoted }),
-      value: @filled(if @has_quotes { cell.value } else { cell.unquoted }),
-    })
-
-    // A field's last carriage return isn't data before a lone line feed, and an empty line isn't a
-    // record.
-    var ending = "{if row.cells[width - 1] == :carriage { "\r\n" } else { row.ending.text }}"
-    if index == @rows.size - 1 and not @has_last_ending { ending = "" }
-    if width == 1 and row.cells[0] == :empty { fields.clear() }
-    lines.push(Line { fields, ending })
-  }
-
-  lines
-}
-
-// The first record's width, if there is one yet.
-fn Trial.width_of(self, lines: [Line]) -> Int? {
-  if @has_header { return 3 }
-  (try lines.first_where(line => line.fields.size > 0)).fields.size
-}
-
-// All that comes before the first row, with these names after the header's own.
-fn Trial.preamble(self, names: [Text] = []) -> Text {
-  var text = "{if @first_line_is_empty { "\n" } else { "" }}"
-  if @has_header {
-    added = names.map(name => "|{name}").join("")
-    text.add(@filled(if @has_quotes { "\"x\"|y|z{added}\n" } else { "x|y|z{added}\r\n" }))
-  }
-
-  needs_mark = text == "" and @rows.first() is some(row) and row.cells[0] == :marked
-  if @has_mark or needs_mark { "\u{feff}{text}" } else { text }
-}
-
-fn Trial.input(self) -> Text {
-  lines = @lines().map(line => line.fields.map(f => f.spelling).join(@separator.text) + line.ending)
-  @preamble() + lines.join("")
-}
-
-// The first record has no line ending, and has a carriage return outside quotes.
-fn Trial.seems_to_end_lines_with_cr(self) -> Bool {
-  if @has_header { return false }  // The header has an ending.
-
-  lines = @lines()
-  first = lines.first_where(line => line.fields.size > 0) else return false
-  first.ending == "" and first.fields.any(field => {
-    field.spelling.contains("\r") and not (@has_quotes and field.spelling.starts_with("\""))
-  })
-}
-
-fn Trial.output(self) -> Text {
-  if @seems_to_end_lines_with_cr() { fail Refusal.carriage_return }
-
-  lines = @lines()
-  if lines.any(line => 0 < line.fields.size < @needed_width()) { fail Refusal.short_record }
-
-  width = @width_of(lines) else 0
-  if @extensions.size > 0 and lines.any(line => line.fields.size > width) {
-    fail Refusal.long_record
-  }
-
-  var names = List<Text>()
-  for index, extension in @extensions { names.append(extension.names(index)) }
-
-  var sent = @extensions.map(_ => List<List<Text>>())
-  var text = @preamble(names), count = 0, sent_once = List<Text>()
-  for line in lines {
-    for at, field in line.fields {
-      if at > 0 { text.add(@separator.text) }
-      if @skips(field) {
-        text.add(field.spelling)
-        continue
-      }
-
-      answer: Text = match @treatments.get(at) else :keep {
-        :keep | :echo => field.value
-        :reply => @reply.value
-        :number => {
-          count += 1
-          "{count}:{field.value}"
-        }
-        :number_once => {
-          sent_once.push_unique(field.value)
-          "{(sent_once.find(field.value) else panic("it's there")) + 1}:{field.value}"
-        }
-      }
-
-      text.add(@spelling_for(answer, field, is_first: text == "", is_alone: line.fields.size == 1))
-    }
-
-    if @extensions.size > 0 and line.fields.size > 0 {
-      text.add(@separator.text.repeat(width - line.fields.size))
-      for index, extension in @extensions {
-        if extension.columns.all(at => @skips(line.fields[at])) {
-          text.add(@separator.text.repeat(extension.names(index).size))
-          continue
-        }
-
-        for part in extension.answer_to(line, edit sent[index]) {
-          text.add("{@separator.text}{@new_field_for(part)}")
-        }
-      }
-    }
-
-    text.add(line.ending)
-  }
-
-  text
-}
-
-fn Trial.skips(self, field: Written) -> Bool {
-  @skips_blanks and field.value.replace(" ", "").replace("\t", "") == ""
-}
-
-// `sent` has the values on each line that the filter has had so far.
-fn Extension.answer_to(self, line: Line, edit sent: List<List<Text>>) -> List<Text> {
-  if @reply is some(reply) {
-    count = @names(0).size
-    parts = reply.value.split('\t').map(part => "{part}")
-    if reply == :nothing { return List.filled(count, "") }
-    if parts.size != count { fail Refusal.wrong_parts }
-    return parts
-  }
-
-  values = @columns.map(at => line.fields[at].value)
-  if not (@is_pure and sent.has(values)) { sent.push(values) }
-  number = (sent.find_last_where(earlier => earlier == values) else panic("it's there")) + 1
-  ["{number}:{values[0]}"] + values[1..]
-}
-
-fn Trial.new_field_for(self, part: Str) -> Text {
-  has_separator = part.contains(@separator.text) or part.contains("\n")
-  if not @has_quotes {
-    if has_separator or part.ends_with("\r") { fail Refusal.unwritable }
-    return part
-  }
-
-  is_quoted = has_separator or part.contains("\"") or part.contains("\r")
-  if is_quoted { "\"{part.replace("\"", "\"\"")}\"" } else { part }
-}
-
-// The rules under "Answers" in NOTES.md.
-fn Trial.spelling_for(self, answer: Str, field: Written, is_first: Bool, is_alone: Bool) -> Text {
-  if answer == field.value { return field.spelling }
-
-  would_be_misread = answer.contains(@separator.text)
-    or answer.contains("\n")
-    or answer.ends_with("\r")
-    or (is_first and answer.starts_with("\u{feff}"))
-  if not @has_quotes {
-    if would_be_misread { fail Refusal.unwritable }
-    return answer
-  }
-
-  is_quoted = would_be_misread
-    or answer.contains("\"")
-    or answer.contains("\r")
-    or field.spelling.starts_with("\"")
-    or (is_alone and answer == "")
-  if is_quoted { "\"{answer.replace("\"", "\"\"")}\"" } else { answer }
-}
-
-fn Trial.check(self, buffer: u8) {
-  if @needed_width() == 0 { return }
-
-  outcome = run_command("--buffer {buffer} {@arguments()}", @input())
-  expected = @output() catch refusal {
-    expect outcome.exit_code == if refusal is :unwritable | :wrong_parts { 1 } else { 2 }
-    expect outcome.stdout == ""
-    return
-  }
-
-  expect outcome == printed(expected)
-}
-
-test "the whole program matches a simple model" (trial: Trial, buffer: u8) with scenarios {
-  with_tool(() => Trial { ..trial, skips_blanks: false, extensions: [] }.check(buffer))
-}
-
-test "the whole program matches the model when it adds columns" (
-  trial: Trial,
-  first: Extension,
-  buffer: u8,
-) with scenarios {
-  extensions = [first] + trial.extensions.first_items(2)
-  with_tool(() => Trial { ..trial, skips_blanks: false, extensions }.check(buffer))
-}
-
-test "the whole program matches the model when it skips blanks" (trial: Trial, buffer: u8)
-    with scenarios {
-  with_tool(() => {
-    Trial { ..trial, skips_blanks: true }.check(buffer)
-    Trial { ..trial, skips_blanks: true, extensions: [] }.check(buffer)
-  })
-}
-
-test "no table is published once all of its lines end with CR alone" (trial: Trial) with scenarios {
-  if trial.needed_width() == 0 { return }
-
-  table = "{trial.input()}\n".replace("\r\n", "\n").replace("\n", "\r")
-  with_tool(() => {
-    outcome = run_command(trial.arguments(), table)
-    expect outcome.exit_code == 2 and outcome.stdout == ""
-  })
-}
-
-test "no table is published after UTF-16's mark, whatever the options and its other faults" (
-  trial: Trial,
-  is_big_endian: Bool,
-  damage: List<u8>,
-) with scenarios {
-  if trial.needed_width() == 0 { return }
-
-  mark: [u8; 2] = if is_big_endian { [0xfe, 0xff] } else { [0xff, 0xfe] }
-  with_tool(() => {
-    expect run_command(trial.arguments(), concat([mark, trial.input(), damage])) == refused_as_utf16
-  })
-}
-
-// Generated tables seldom have one field, where both ends of the table and of the line meet.
-test "the whole program matches the model for any answer in a table's only field" with scenarios {
-  (has_quotes, has_mark, has_last_ending, skips_blanks) =
-    (each(false, true), each(false, true), each(false, true), each(false, true))
-  with_tool(
-    () => for cell in Cell.all {
-      for reply in Reply.all {
-        trial = Trial {
-          separator: :comma,
-          has_quotes,
-          has_mark,
-          first_line_is_empty: false,
-          has_header: false,
-          skips_blanks,
-          rows: [Row { cells: [cell; 4], width: 1, ending: :unix }],
-          short_row: 0,
-          has_last_ending,
-          treatments: [:reply],
-          reply,
-          extensions: [],
-          long_row: 0,
-        }
-
-        trial.check(100)
-        extension = Extension {
-          columns: [0],
-          is_pure: false,
-          reply: :nothing,
-          has_two_names: false,
-        }
-
-        Trial { ..trial, extensions: [extension] }.check(100)
-      }
-    }
-  )
-}
-
-test "slow and failing filters and disks give the right table or none" with scenarios {
-  with_tool(() => {
-    outcome = simulate(() => run_command("people -H -f 1 upper -p 2 number --buffer 4 -o out"))
-    whole = "name,city\nANN,\"1:rome, it\"\nBOB,2:oslo\n"
-    expect read_file("out") == whole or (outcome.exit_code != 0 and read_file("out") == "old")
-  })
-}
-
-test "slow and failing filters and disks give the right new columns or no table" with scenarios {
-  with_tool(() => {
-    outcome = simulate(
-      () => run_command("people -H -a 2,1 c,n cat -f 1 upper -A 1 id count --buffer 4 -o out")
-    )
-    whole = "name,city,c,n,id\nANN,\"rome, it\",\"rome, it\",ann,1\nBOB,oslo,oslo,bob,2\n"
-    expect read_file("out") == whole or (outcome.exit_code != 0 and read_file("out") == "old")
   })
 }
