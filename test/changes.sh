@@ -2,6 +2,7 @@
 # Changes the table while the built program, $PROGRAM, works on it. The filters make the changes:
 # they start just before the reading does, and their input ends just after it.
 set -eu
+. "$(dirname "$0")/helpers.sh"
 
 seq -f 'old,%07.0f' 3000000 > original
 sed s/old/new/ original > export
@@ -10,26 +11,19 @@ sed s/old/new/ original > export
 reset() {
   cp "$1" table
   touch -t 202001010000 table
-  echo old > out
+  echo old > result
 }
 
-expect_refusal() {
-  code=0
-  "$@" > printed 2> err || code=$?
-  if [ "$code" != 3 ] || ! grep -q changed err; then
-    echo "$*: expected a refusal for a change, but got exit code $code: $(cat err)"
-    exit 1
-  fi
-
-  test ! -s printed
-  test "$(cat out)" = old
+expect_change_noticed() {
+  expect_refusal 3 changed "$@"
+  test "$(cat result)" = old
   test -z "$(ls -A | grep '^\.')"
 }
 
 # A new export of the same size is written over the table, or only its first byte is.
 for change in 'dd if=export of=table bs=1M' 'printf 9 | dd of=table'; do
   reset original
-  expect_refusal "$PROGRAM" table -o out \
+  expect_change_noticed "$PROGRAM" table -o result \
     -f 2 "read -r v; $change conv=notrunc status=none; echo \"\$v\"; cat"
 done
 
@@ -37,7 +31,7 @@ after_title() { { read -r _; "$@"; } < table; }
 
 # Standard input is emptied after a line has been read from it.
 reset original
-expect_refusal after_title "$PROGRAM" -o out -f 1 ': > table; cat'
+expect_change_noticed after_title "$PROGRAM" -o result -f 1 ': > table; cat'
 
 named() { "$@" table; }
 named_by_descriptor() { "$@" /dev/fd/3 3< table; }
@@ -56,7 +50,7 @@ for given in named named_by_descriptor redirected after_title open_to_write; do
     '{ rm table; echo new,1; } >> table'
   do
     reset original
-    expect_refusal $given "$PROGRAM" -f 2 "$change; cat"
+    expect_change_noticed $given "$PROGRAM" -f 2 "$change; cat"
   done
 done
 
@@ -64,21 +58,22 @@ done
 head -n 500000 original > shorter
 for given in named named_by_descriptor redirected after_title open_to_write; do
   reset shorter
-  $given "$PROGRAM" -o out \
+  $given "$PROGRAM" -o result \
     -f 2 'chmod 600 table; mv table moved; echo new,1 > table; cat; echo new,1 >> moved'
-  if [ $given = after_title ]; then sed 1d shorter | cmp out -; else cmp out shorter; fi
+  if [ $given = after_title ]; then sed 1d shorter | cmp result -; else cmp result shorter; fi
 done
 
 printf '1,a\n2,b\n' > pair
 
 # A record that's added while the filter works isn't wiped out, and the table can still be read.
 reset pair
-expect_refusal "$PROGRAM" table -f 2 'tr a-z A-Z; echo 3,c >> table' -o table
+expect_change_noticed "$PROGRAM" table -f 2 'tr a-z A-Z; echo 3,c >> table' -o table
 test "$("$PROGRAM" table -f 1 cat)" = "$(printf '1,a\n2,b\n3,c')"
 
 # Nor is a file that has taken its name.
 reset pair
-expect_refusal "$PROGRAM" table -f 2 'tr a-z A-Z; echo 9,z > other; mv other table' -o ./table
+expect_change_noticed "$PROGRAM" table \
+  -f 2 'tr a-z A-Z; echo 9,z > other; mv other table' -o ./table
 test "$(cat table)" = 9,z
 
 # Neither matters if the table is printed.
@@ -92,7 +87,7 @@ for given in named named_by_descriptor redirected after_title open_to_write; do
     reset pair
     ln -sf table soft
     ln -f table hard
-    expect_refusal $given "$PROGRAM" -f 2 'tr a-z A-Z; echo 3,c >> table' -o "$output"
+    expect_change_noticed $given "$PROGRAM" -f 2 'tr a-z A-Z; echo 3,c >> table' -o "$output"
     printf '1,a\n2,b\n3,c\n' | cmp "$output" -
 
     $given "$PROGRAM" -f 2 'tr a-z A-Z' -o "$output"
@@ -101,12 +96,12 @@ for given in named named_by_descriptor redirected after_title open_to_write; do
 
   # It may come to be the output only during the run.
   reset pair
-  expect_refusal $given "$PROGRAM" -f 2 'cat; mv table moved; echo 3,c >> moved' -o moved
+  expect_change_noticed $given "$PROGRAM" -f 2 'cat; mv table moved; echo 3,c >> moved' -o moved
   printf '1,a\n2,b\n3,c\n' | cmp moved -
 
   # A table that was removed isn't brought back.
   reset pair
-  expect_refusal $given "$PROGRAM" -f 2 'cat; rm table' -o table
+  expect_change_noticed $given "$PROGRAM" -f 2 'cat; rm table' -o table
   test ! -e table
 
   # A new file isn't taken for the table, though a disk may give it the number of one that's gone.

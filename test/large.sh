@@ -1,6 +1,7 @@
 #!/bin/sh
 # Runs tables that are far larger than any pipe or buffer through filters that hold their output.
 set -eu
+. "$(dirname "$0")/helpers.sh"
 
 mkdir spools
 export TMPDIR="$PWD/spools"
@@ -57,34 +58,18 @@ gaps 1 | cmp actual -
 test "$(wc -l < distinct)" = 7
 
 # Nothing is printed if the very last answer has a part too many, or the last record a field.
-code=0
-seq 1000000 | "$PROGRAM" -a 1 x 'sed "\$s/\$/\t/"' > actual 2> err || code=$?
-test "$code" = 1
-test ! -s actual
-grep -q 'on its line 1000000, .* parts' err
-
-code=0
-{ seq 1000000; echo a,b; } | "$PROGRAM" -a 1 x cat > actual 2> err || code=$?
-test "$code" = 2
-test ! -s actual
-grep -q 'line 1000001: .* more fields' err
+seq 1000000 | expect_refusal 1 'on its line 1000000, .* parts' "$PROGRAM" -a 1 x 'sed "\$s/\$/\t/"'
+{ seq 1000000; echo a,b; } | expect_refusal 2 'line 1000001: .* more fields' "$PROGRAM" -a 1 x cat
 
 # Without quotes, these answers are judged only beside their values, so the table is held back. It
 # comes out whole, or not at all if the very last answer is refused.
 seq 1000000 | sed 's/$/,b\r,c/' > returns
 "$PROGRAM" returns --no-quotes -f 2 cat | cmp returns -
-code=0
-"$PROGRAM" returns --no-quotes -f 2 'sed "\$s/b/B/"' > actual 2> err || code=$?
-test "$code" = 1
-test ! -s actual
-grep -q 'on its line 1000000,' err
+expect_refusal 1 'on its line 1000000,' "$PROGRAM" returns --no-quotes -f 2 'sed "\$s/b/B/"'
 
 # With CR alone, a million lines are one record, and the table is refused.
-code=0
-seq 1000000 | sed 's/$/,b/' | tr '\n' '\r' | "$PROGRAM" -H -f 2 cat > actual 2> err || code=$?
-test "$code" = 2
-test ! -s actual
-grep -q 'carriage return' err
+seq 1000000 | sed 's/$/,b/' | tr '\n' '\r' |
+  expect_refusal 2 'carriage return' "$PROGRAM" -H -f 2 cat
 
 # One field of 50 MB.
 { printf 'a,"'; head -c 50000000 /dev/zero | tr '\0' x; printf '",b\n'; } > wide
