@@ -114,8 +114,7 @@ pub inline fn Exchange.answer_to(edit self, values: [List<u8>], edit parts: List
     read_next(edit @answers, @purpose, edit parts)
     @memo.add_answer(parts)
   } else {
-    parts.clear()
-    for part in @memo.answer_at(position) { parts.push(part) }
+    @memo.recall(position, edit parts)
   }
 
   position + 1

@@ -3,6 +3,7 @@
 // They all stay in memory, and are looked up for every record. So they're stored more tightly than
 // `questions` and `answers`, which say what's here, would be.
 import ./escaping
+import ./packed_list { PackedList }
 
 pub type Memo {
   pub readonly values_per_question: Size,
@@ -11,15 +12,15 @@ pub type Memo {
   pub readonly answers: ProofOnly<List<List<List<u8>>>> = proof_only([]),
   pub readonly answer_count: Size = 0,
   keys: Set<List<u8>> = Set(),
-  parts: List<List<u8>> = [],
+  parts: PackedList = PackedList.new(),
   scratch: List<u8> = [],
 }
   claim @keys.size == @questions.size and every i, question in @questions {
     question.size == @values_per_question and @keys.keys()[i] == key_for(question)
   }
-  claim @answer_count == @answers.size and @parts.size == @answer_count * @parts_per_answer
+  claim @answer_count == @answers.size and @parts.items.size == @answer_count * @parts_per_answer
   claim every i, answer in @answers {
-    @parts.slice(i * @parts_per_answer, (i + 1) * @parts_per_answer) == answer
+    @parts.items.slice(i * @parts_per_answer, (i + 1) * @parts_per_answer) == answer
   }
 
 pub fn Memo.new(values_per_question: Size, parts_per_answer: Size) -> Memo {
@@ -55,17 +56,19 @@ pub fn Memo.add_answer(edit self, parts: [List<u8>]) {
 
   claim @answers == old @answers + [parts]
 
-  @parts.extend(parts)
+  for part in parts { @parts.push(part) }
   @answer_count += 1
   @answers = proof_only(@answers + [parts])
 }
 
-pub fn Memo.answer_at(self, position: Size) -> [List<u8>] {
+// Sets `parts` to the answer to the question at this position.
+pub inline fn Memo.recall(self, position: Size, edit parts: List<List<u8>>) {
   require position < @answer_count
 
-  claim result == @answers[position]
+  claim parts == @answers[position]
 
-  @parts[position * @parts_per_answer..(position + 1) * @parts_per_answer]
+  parts.clear()
+  for at in 0..@parts_per_answer { parts.push(@parts.item(position * @parts_per_answer + at)) }
 }
 
 // A lone value is its own key, since escaping each repeat can make a run take half as long again.
