@@ -27,11 +27,11 @@
 These are the ones that neither SPEC.md nor README.md gives.
 
 Tables
-- Quotes are RFC 4180's, but a quote is special only at the start of a field. One that's never
-  closed, or text after a closing quote, is an error in any column.
+- Quotes are RFC 4180's. One that's never closed, or text after a closing quote, is an error in any
+  column.
 - The delimiter can't be a quote or a line break.
-- An empty line isn't a record, and passes through. So does UTF-8's byte-order mark at the start. A
-  table with no records is published as it came.
+- Empty lines pass through, and so does UTF-8's byte-order mark at the start. A table with no
+  records is published as it came.
 - Unless columns are added, records may have different numbers of fields.
 - A table that breaks README.md's rule on line endings is told so before it's told that it lacks a
   chosen column. If its quotes are wrong too, it's told that instead.
@@ -51,17 +51,14 @@ Columns and names
   a number.
 
 Answers
-- An answer may end with LF or CR LF, and the last needs neither.
+- An answer may end with LF or CR LF.
 - An answer that equals its value keeps the field's spelling. Any other is quoted if the field was,
   or if it has to be.
 - An answer that would begin the table with UTF-8's byte-order mark is quoted. With `--no-quotes`
   it's refused.
-- An empty answer for a record's only field is written as `""`, before any new fields. With
-  `--no-quotes` it's written as nothing. Unless columns are added, that line is then no record if
-  the table is read again, and a last line that had no ending is gone altogether.
+- With quotes, an empty answer for a record's only field is written as `""`, even before new fields.
 - With `--no-quotes`, an answer that differs from its value is refused if it has the delimiter or a
-  line feed, or ends with a carriage return. One inside it is written, even in a first record with
-  no line ending, where it makes a table that would be refused if it were read again.
+  line feed, or ends with a carriage return.
 - A line that has both the wrong number of parts and a stray backslash is refused for its parts.
 
 Filters

@@ -1,18 +1,39 @@
 # pipefield
 
-Sends chosen fields of a delimited table through separate long-running filters, and stitches the
-answers back in, or puts them in new columns. Everything else comes out byte for byte. It's for
-Linux.
+pipefield runs a shell command on just one column of a CSV or other delimited table, and leaves the
+rest of the table byte for byte as it was. It's a program for Linux.
 
-    $ stet build -o tmp/pipefield && PATH=$PWD/tmp:$PATH
+Often only the addresses need one command, and only the dates need another. Doing that with `cut`
+and `paste` breaks on quoted commas and line breaks, and shifts every later row if a command drops a
+line. Starting the command again for each row is slow. pipefield starts each command, which it calls
+a *filter*, just once. It sends the filter a line for each value, and puts each answer back where
+its value was, or in new columns. If a filter fails, or returns too many or too few lines, no table
+is written. The table may be larger than memory.
+
+## Running it
+Build the program in this folder, and make a small table:
+
+    $ stet build --quiet -o tmp/pipefield && PATH=$PWD/tmp:$PATH
     $ printf 'id,address,date\n1,"4 Elm St, Leeds",6 Jan 2027\n2,9 Oak Rd,6 Jan 2027\n' > tmp/orders.csv
+
+This puts the addresses in capitals, and rewrites the dates. `-f` sends a filter every value, and
+`-p` sends each distinct value only once:
+
     $ pipefield tmp/orders.csv --header -f address 'tr a-z A-Z' -p date 'date -f - +%F'
     id,address,date
     1,"4 ELM ST, LEEDS",2027-01-06
     2,9 OAK RD,2027-01-06
+
+The new table is printed, unless `-o FILE` says where to save it. Either is called *publishing* it.
+A filter that loses a line gives a message and no table:
+
     $ pipefield tmp/orders.csv --header -f address 'head -n 1'
     pipefield: filter 'head -n 1' returned too few lines: 1 for 2 values
 
+Before you trust it with a table that matters, read
+[When a wrong table gets exit code 0](#when-a-wrong-table-gets-exit-code-0).
+
+## Options
 | Option | Meaning |
 |-|-|
 | `FILE` | The table. Without it, or with `-`, standard input. |
@@ -36,7 +57,22 @@ line or a malformed table, and 3 if a file couldn't be read or written, or the t
 A symbolic link that leads out of /tmp or `$TMPDIR` is refused with "access is denied", on the way
 to the table, the `-o` file or `$TMPDIR` itself. Give the real path, as `realpath` prints it.
 
+## Writing a filter
+A filter reads one value on each line, without its quotes. It has to write one line for each, in
+the same order, and exit with 0. It may answer at once or hold everything until its input ends.
+
+A filter for `-a` or `-A` reads one line for each record that isn't skipped. It has the values in
+the order of COLUMNS, with a tab between them. Each answer has one part for each name, also with a
+tab between them, or is an empty line, which leaves every part empty. Any other number of parts is
+the filter's fault. In an answer for `-f` or `-p`, a tab is data.
+
+In both directions, a backslash, line feed, carriage return, tab and NUL are spelled `\\`, `\n`,
+`\r`, `\t` and `\0`. An answer may also use `\N`, `\R` and `\T`. Any other backslash is an error.
+
 ## Adding columns
+This looks up each street and city together, and adds the answer as two new columns. A `sed` command
+stands in for a real geocoder, and knows only the first address:
+
     $ printf 'id,street,city\n1,"4 Elm St, Flat 2",Leeds\n2,9 Oak Rd,York\n' > tmp/shops.csv
     $ geocode="sed -e 's/.*Elm St.*\tLeeds/53.80\t-1.55/; t' -e 's/.*//'"
     $ pipefield tmp/shops.csv -H -A street,city lat,lon "$geocode" -f city 'tr a-z A-Z'
@@ -88,17 +124,13 @@ isn't a blank one, so a record that lacks a chosen column is still an error.
 Lines have to end with LF or CR LF, though the last needs neither. A table whose lines end with CR
 alone, as "CSV (Macintosh)" has them, is refused. The rule is that a table is malformed if its first
 record, header or not, has no line ending and holds a carriage return outside quotes. With
-`--no-quotes`, every carriage return is outside quotes.
-
-So such a table **isn't noticed if it has a line feed outside quotes**, even just one at its very
-end, unless that only ends an empty line before the first record. A quote right after a carriage
-return doesn't open a field, so a line feed in a later line's first cell is outside quotes too. In
-every other table, a carriage return by itself is data.
+`--no-quotes`, every carriage return is outside quotes. In every other table, a carriage return by
+itself is data.
 
 ## UTF-16
 A table that begins with UTF-16's mark, the bytes FF FE or FE FF, is malformed whatever the options,
 and is told so ahead of any other fault in it. Convert it first, as `iconv -f UTF-16 -t UTF-8` does.
-Those bytes anywhere else, or in an answer, are data. **UTF-16 without that mark isn't noticed.**
+Those bytes anywhere else, or in an answer, are data.
 
 ## A table that changes during the run
 A table that's a regular file, named or on standard input, is refused if its size or modification
@@ -107,29 +139,58 @@ and the message says that it "changed". That includes a file that only grew, so 
 come through a pipe**. A change after the reading has ended doesn't matter, nor does moving another
 file onto the table's name, unless the table is also the output.
 
-When the `-o` file is the table's own, by any name or on standard input, it gets a last look just
+When the `-o` file is the table's own, by any name or on standard input, it's checked once more just
 before it's replaced, when the new table is already on the disk. If its size or modification time
 has changed since reading began, or its name no longer leads to that file, the run is refused in the
 same way, and the file is left as it's found.
 
-The limits:
-- A change that keeps both the size and the time isn't seen. That can be one that puts the time
+## When a wrong table gets exit code 0
+pipefield can't notice any of these, so it publishes a table that you didn't mean, with no message.
+
+In the table:
+- **A space before an opening quote shifts the columns.** A quote opens a field only as its first
+  character, so `1, "a, b",c` has four fields, and `-f 3` overwrites ` b"` and not `c`.
+- **Ditto marks join records.** A field that's just `"` opens a quote, which the next such field
+  closes. The records from one to the other become one, and some of their values go unfiltered. Pass
+  `--no-quotes` for such a table.
+- **A table of one column has no empty values,** since an empty line isn't a record. They're never
+  sent, and gain no new fields. **If its heading is empty,** `-H` takes the first value for the
+  header, and leaves it unfiltered.
+- **Lines that end with CR CR LF** keep the first CR in their last field. A filter gets it as part
+  of that value, and new fields come after it.
+- **Lines that end with CR alone aren't noticed if the table has a line feed outside quotes,** even
+  just one at its very end. They're taken for one record, which `-H` leaves unfiltered. A quote
+  right after a CR doesn't open a field, so a line feed in a later line's first cell counts too. An
+  empty line before the first record doesn't.
+- **UTF-16 without its mark** is taken for single bytes, and comes out damaged.
+- **A table from a pipe looks whole** even if the program that wrote it died partway.
+
+In a filter:
+- **A pipeline that fails early, and tears only the last answer,** passes for a good one. The shell
+  reports just the last command's exit code, and the last answer needs no line ending. So
+  `{ head -c 6; exit 9; } | cat` turns `abc` and `def` into `abc` and `de`. Run such a filter by
+  `bash -o pipefail -c`.
+- **A filter can damage the escapes.** A loop of `read` without `-r` turns `C:\new\table` into a
+  field with a line feed and a tab. Converting Shift JIS, where a character's second byte can be a
+  backslash, does similar harm.
+- **Answers are only counted.** A filter that changes their order, as `sort` does, puts them in the
+  wrong records.
+
+In an answer, when the output is read again:
+- With `--no-quotes`, **an empty answer for a record's only field removes the record,** unless
+  columns are added. It leaves an empty line, or nothing if the line had no ending.
+- With `--no-quotes`, **a carriage return inside an answer** is written as it is. In a first record
+  that has no line ending, that makes a table which pipefield would refuse.
+- **An answer that begins with FF FE or FE FF** is written like any other. At the very start of the
+  output, that too makes a table which pipefield would refuse.
+
+When the table changes during the run:
+- **A change that keeps both the size and the time** isn't seen. That can be one that puts the time
   back, or one within a tick of the disk's clock after the change before it.
-- Nor is a change after the last look, so a program that still has the old file open writes in vain.
-- Standard input that's already partly read, or is open for writing too, is looked at through
-  /dev/stdin. On a system that lacks that, it's taken for a pipe.
-
-## Writing a filter
-A filter reads one value on each line, without its quotes. It has to write one line for each, in
-the same order, and exit with 0. It may answer at once or hold everything until its input ends.
-
-A filter for `-a` or `-A` reads one line for each record that isn't skipped. It has the values in
-the order of COLUMNS, with a tab between them. Each answer has one part for each name, also with a
-tab between them, or is an empty line, which leaves every part empty. Any other number of parts is
-the filter's fault. In an answer for `-f` or `-p`, a tab is data.
-
-In both directions, a backslash, line feed, carriage return, tab and NUL are spelled `\\`, `\n`,
-`\r`, `\t` and `\0`. An answer may also use `\N`, `\R` and `\T`. Any other backslash is an error.
+- **A change after the final check** is lost if the table is also the output. So a program that
+  still has the old file open writes in vain.
+- **On a system with no /dev/stdin,** standard input that's already partly read, or is open for
+  writing too, is taken for a pipe, so no change to it is seen.
 
 ## Memory and disk
 The table, and each filter's unsent values and its answers, wait in queues that overflow to unnamed
@@ -139,91 +200,32 @@ with a carriage return, the rebuilt table waits in such a queue too. Two things 
 memory:
 - the record or answer in hand, at six to ten times its size, and 16 bytes for each field, or 40 for
   one that's added
-- a pure filter's distinct values or lines and their answers, at 100 to 150 bytes for each short
+- a pure filter's distinct values or lines and their answers, at 80 to 150 bytes for each short
   pair
 
 ## What's proved, and what's only tested
-Each step of a run is proved by itself, for every input. That the steps are joined up rightly is
-only tested. The proofs don't rule out a crash or a hang. The numbers are those of the rules in
-NOTES.md.
+Each of these is proved of one step of a run, for every input:
+- Reading a table loses and repeats nothing. It refuses UTF-16's mark, and a table that breaks the
+  rule under "Line endings".
+- A column is chosen only by its number or its heading.
+- Any value becomes one line for its filter, and that line reads back as the value. Only a pure
+  filter's repeats are left out, and blanks with `--skip-blank`, which are never sent by themselves.
+- A pure filter's answer is taken from the line where its value was sent, and any other filter's
+  answers are taken in order, so long as the disk gives back what was written to it.
+- Each answer is written in its own field, and the record's other fields keep their bytes. The one
+  exception is the empty answer above that removes a record.
+- With new columns, every record comes out equally wide, and each answer stands in its filter's own
+  columns. That an answer fits those columns is checked on every run.
+- Nothing is published until every filter has exited with 0 and returned as many lines as it was
+  sent. The `-o` file is replaced only after the whole job has succeeded.
+- What's read from a file is used, and the table is replaced, only if a check finds its size and
+  time unchanged. That every save is checked, and against the right file, is only tested.
 
-Proved:
-- **Reading (1).** The records add up to the bytes that were read, with none lost or repeated. They
-  and their fields are those that the plain reader in src/grammar.stet finds, in whatever pieces the
-  input arrives.
-- **Changes while reading (11).** No bytes of a regular file are used, and nor is its end, unless a
-  look after that read found the size and the time that it had at the start. That the look is at the
-  right file is only tested.
-- **Line endings (8).** Reading refuses a table that ends with a carriage return and has no line
-  feed. The rule under "Line endings" refuses just the tables that it describes, unless their quotes
-  are refused first.
-- **UTF-16 (13).** Reading finds no record in a table that begins with the mark, and refuses it for
-  nothing else. No other table is refused as UTF-16.
-- **Choosing (1, 9).** Just the chosen fields of a record are picked, each once and for its own
-  filter, from left to right, apart from skipped blanks. A column is chosen only by its number, or
-  by its heading if that isn't empty. A number is never taken for a heading.
-- **Skipping blanks (1, 6).** With `--skip-blank`, a blank value is never sent to `-f` or `-p`, and
-  stitching keeps its field's bytes. A line for `-a` or `-A` whose values are all blank isn't sent
-  and uses up no answer, and its new fields are empty. Nothing else is skipped as blank. A record
-  that lacks a chosen column is still refused.
-- **Asking (5, 6).** Each value that's handed to a filter is queued as one line, in order, and that
-  line reads back as the value. For `-a` and `-A`, the line has the record's input values, in the
-  order of COLUMNS. A pure filter's repeats are left out, and nothing else is.
-- **Answering (4).** A pure filter's answer to the nth line that it was sent is the nth line of
-  its output. Any other filter's lines are used in order. An answer's parts are what's between its
-  tabs, unescaped, or all empty for an empty line.
-- **Stitching (1, 4, 5).** A rebuilt record reads back as one record, with each answer in its own
-  field and every other byte as it was. An answer that equals its value keeps its spelling, and
-  stitching never refuses it. With `--no-quotes` there are two exceptions to reading back:
-  - An empty answer for a record's only field leaves just the line's ending, unless columns are
-    added.
-  - A carriage return inside an answer can make a table that the rule under "Line endings" refuses.
-- **Adding columns (4, 10).** Every record, header or not, reads back with as many fields as the
-  first, and then one for each new name, quoted only if it has to be. Each filter's parts stand in
-  that filter's own columns. A record is refused if it's longer than the first or lacks a column
-  that's read, and so is a header that already has a new name.
-- **Queues (1, 4).** A queue gives back all that it was given, in order. This and Answering assume
-  that the disk gives back what was written to it. However long the answers are, no more than
-  `--buffer` bytes of rebuilt records wait to be passed on when the next is stitched. However
-  large `--buffer` is, that's also at most 256 KB, and so is each piece that a queue hands over or
-  writes to its file. That a signal is noticed between the pieces is only tested.
-- **Publishing (2, 7).** No byte of the table is published, and the run doesn't succeed, until every
-  filter has exited with 0 and returned as many lines as it was sent. The `-o` file is replaced only
-  after the whole job has succeeded. The program itself writes no files but that one and its queues.
-- **The last look (12).** The look lets the `-o` file be replaced only if its name led to the table
-  neither then nor at the start, or leads to it with the size and the time that it had. That the
-  table is recognized at the start, and that every save passes through the look, is only tested.
+That those steps add up to the right table is only tested, against a simple model on generated
+tables, and with real filters on a million records. So are these:
+- Options mean what this page says, and each mistake gets the right message and exit code.
+- A filter that reads everything before it answers never causes a deadlock.
+- After a kill, a power cut or a failing disk, the `-o` file is the old one or the whole new one.
+- Ctrl-C and similar signals stop the filters, and leave no unfinished file.
 
-Checked at run time, with a panic if it fails: every answer that's needed is there and has no stray
-backslash. So is that an answer for new columns has one part for each name, and that each part can
-be written. Rule 10 rests on that.
-
-Only tested, around those steps:
-- **Joining them up.** The first pass over the table hands every picked value to its filter. The
-  second looks up the same values in the same order, gives stitching that record's answers, names or
-  empty filling, and publishes each record once. A table that can't be read to its end fails the
-  run. So rule 4, that every value gets its own answer, is only tested for a whole run.
-- **The command line.** The options turn into the right columns, filters, names and settings. A name
-  that's empty, given twice or can't be written is refused.
-- **Refusals.** A good table, header, choice of columns or answer is never refused, and a badly
-  spelled answer always is. Each refusal has the right message and exit code.
-- **Talking to filters.** Queued lines reach the filter's pipe, and its output and exit code are
-  collected.
-- **Spelling.** The escapes use the letters under "Writing a filter". An answer that overwrites a
-  field and differs from its value is quoted only if the field was, or if it has to be.
-
-Also only tested:
-- There's no deadlock (3), with real filters that hold back a million records or answer before
-  reading.
-- The output, or the refusal, matches a simple model on generated tables. They vary the header, the
-  delimiter, the quotes, the byte-order mark, the records' widths, the line endings, the filters
-  that add columns and whether blanks are skipped.
-- A table that's changed just before any one of a run's file operations is read whole or refused
-  (11). Publishing onto it loses that change only at the rename itself (12).
-- Nothing is printed when stitching refuses an answer, even the last one.
-- After a kill, a power cut or a failing disk, the output file is the old one or the whole new
-  one (7).
-- SIGHUP, SIGINT, SIGQUIT, SIGTERM and SIGXCPU stop the filters and what they started, and leave no
-  file behind, even with a whole table in a large buffer. A filter that's stopped gets SIGTERM and a
-  second to clean up, however far behind it is with its values, and is killed if it carries on. A
-  second Ctrl-C skips the cleaning up.
+Nothing proves that the program can't crash or hang.
