@@ -120,7 +120,7 @@ fn names_in(additions: [Addition]) -> List<List<u8>> {
   names
 }
 
-fn lookups_for(additions: [Addition], headings: [List<u8>]?) -> List<Lookup> {
+pub fn lookups_for(additions: [Addition], headings: [List<u8>]?) -> List<Lookup> {
   claim if succeeds { are_lookups_for(result, additions, headings) }
 
   additions.map(addition => Lookup {

@@ -21,6 +21,13 @@ pub type Pass {
 }
   claim (@headings is not none) == (@is_past_first_record and @has_header)
   claim (@layout is not none) == (@is_past_first_record and not @additions.is_empty())
+
+  // Without a header, settling the columns can't fail.
+  claim @has_header
+    or (selection.routes_for(@choices, none) succeeds
+      and layout.lookups_for(@additions, none) succeeds)
+
+  // The fields that were found are those that the user named.
   claim selection.are_in_order(@routes)
   claim if @is_past_first_record { selection.are_chosen(@routes, @choices, @headings) }
   claim if @layout is some(found) { found.is_for(@additions, @headings) }
@@ -33,8 +40,11 @@ pub fn Pass.new(choices: [Choice], additions: [Addition], has_header: Bool) -> P
       and not result.is_past_first_record
   }
 
-  // Without a header, a wrong choice is refused even if the table turns out to have no record.
-  if not has_header { _ = selection.routes_for(choices, none) }
+  // Without a header, a wrong column is refused even if the table turns out to have no record.
+  if not has_header {
+    _ = selection.routes_for(choices, none)
+    _ = layout.lookups_for(additions, none)
+  }
 
   Pass { choices, additions, has_header }
 }
@@ -65,8 +75,8 @@ pub inline fn Pass.admit(edit self, record: Record, skips_blanks: Bool) {
     }
   }
 
-  // Once the columns are known, a record is refused just if it lacks a chosen one.
-  claim if not is_empty_line and not (is_first and @has_header) and @is_past_first_record {
+  // Any other record is refused just if it lacks a chosen column.
+  claim if not is_empty_line and not (is_first and @has_header) {
     succeeds == every route in @routes { route.field < record.fields.size }
   }
 
