@@ -164,7 +164,6 @@ pub proof fn a_value_makes_one_line(value: [u8]) {
   claim line.find_where(byte => byte == '\n') == line.size - 1
   claim value_in(line) == value
 
-  prove line == escaped(value) + ['\n']
   round_trip(value)
 }
 

@@ -14,11 +14,9 @@ pub fn Dialect.is_quoted(self, text: [u8]) -> Bool {
 // Returns the size of the field that `text` begins with, or none if its quote isn't closed.
 pub fn Dialect.field_size(self, text: [u8]) -> Size? {
   // It finds just what the plain reader does, so a field that's written is never refused when read.
-  claim (result else 0) == @field_end(text) by {
-    if not @opens_quote(text) { plain_ends_at(self, text, 0, result else 0) }
-  }
-
+  claim (result else 0) == @field_end(text)
   claim (result is none) == (@opens_quote(text) and @field_end(text) == 0)
+
   claim if result is some(size) {
     size <= text.size
       and @is_field(text[..size])
