@@ -118,6 +118,11 @@ fn Job.rebuild(
   take answers: Answers,
   publish: fn([u8]) fails io.Error,
 ) {
+  // Stitching changes only the fields that have routes, so a skipped blank comes out as it went in.
+  claim before stitch.put_record(_, record, routes, _, _) {
+    every route in routes { not (@skips_blanks and record.is_blank_at(route.field)) }
+  }
+
   // However long the answers are, and however large the buffer is, little is split or piles up
   // between two chances to stop.
   claim before Splitter.add(_, chunk) { (chunk else []).size <= spool.piece_size }
@@ -156,11 +161,6 @@ inline fn Job.put_answered(
   edit answers: Answers,
   edit scratch: Scratch,
 ) {
-  // Stitching changes only the fields that have routes, so a skipped blank comes out as it went in.
-  claim before stitch.put_record(_, stitched, routes, _, _) {
-    every route in routes { not (@skips_blanks and stitched.is_blank_at(route.field)) }
-  }
-
   pass.admit(record, @skips_blanks)
   scratch.given.clear()
   for route in pass.picked {
@@ -194,7 +194,7 @@ inline fn answer_for(
   Answer { line, value: scratch.pop() else panic("a filter that overwrites gives one part") }
 }
 
-// Returns what the fields after the next record's own have to say.
+// Returns what the fields after the record's own have to say.
 inline fn Job.values_added_to(
   self,
   record: Record,

@@ -24,6 +24,8 @@ pub fn Outbox.new(memory_bytes: Size, holds_back: Bool) -> Outbox {
 }
 
 pub fn Outbox.make_room(edit self, publish: fn([u8]) fails io.Error) {
+  claim if succeeds { @batch.size <= @limit }
+
   if @batch.size > @limit { @pass_on(publish) }
 }
 
